@@ -1,0 +1,120 @@
+// Penalties, removal and probation: how one node's score follows the verdicts on it.
+
+pub type Positive = Int where it >= 1, "has to be at least 1"
+
+// The thresholds, which every node is given before the first round.
+pub data Policy {
+  remove_at: Positive,    // the penalty that removes a member
+  clear_after: Positive,  // how many clean rounds in a row clear a penalty
+  probation: Positive,    // how many clean rounds in a row readmit a removed node
+}
+
+// What one round's vote found about one node.
+pub type Verdict = clean | faulty | undecided
+
+// `clean_run` counts the clean rounds in a row toward clearing the penalty, or toward readmission.
+pub type Score = clear | penalized(penalty: Positive, clean_run: Int) | removed(clean_run: Int)
+
+pub fn Score.is_member(self) -> Bool { self is not :removed(_) }
+
+// The penalty that a member has. A removed node's is spent.
+pub fn Score.penalty(self) -> Int {
+  match self {
+    :penalized(penalty, _) => penalty
+    :clear | :removed(_) => 0
+  }
+}
+
+pub fn Score.after(self, verdict: Verdict, policy: Policy) -> Score {
+  // A member is removed exactly when a fault brings its penalty to the threshold.
+  claim if @is_member() {
+    result.is_member() == (verdict != :faulty or @penalty() + 1 < policy.remove_at)
+  }
+
+  // Until then, each fault costs one point, and nothing else costs any.
+  claim if verdict == :faulty and result.is_member() { result.penalty() == @penalty() + 1 }
+  claim if verdict != :faulty { result.penalty() <= @penalty() }
+
+  match verdict {
+    :faulty => @after_fault(policy)
+    :clean => @after_clean_round(policy)
+    :undecided => @with_run_broken()
+  }
+}
+
+fn Score.after_fault(self, policy: Policy) -> Score {
+  if @is_member() and @penalty() < policy.remove_at - 1 {
+    :penalized(@penalty() + 1, 0)
+  } else {
+    :removed(0)
+  }
+}
+
+fn Score.after_clean_round(self, policy: Policy) -> Score {
+  match self {
+    :penalized(penalty, run) if run < policy.clear_after - 1 => :penalized(penalty, run + 1)
+    :removed(run) if run < policy.probation - 1 => :removed(run + 1)
+    :clear | :penalized(_, _) | :removed(_) => :clear
+  }
+}
+
+// A round that nobody can vouch for costs no penalty, but it isn't a clean one either.
+fn Score.with_run_broken(self) -> Score {
+  match self {
+    :clear => :clear
+    :penalized(penalty, _) => :penalized(penalty, 0)
+    :removed(_) => :removed(0)
+  }
+}
+
+// The score of a node that has had these verdicts since the first round.
+pub spec fn score_of(history: [Verdict], policy: Policy) -> Score {
+  latest = history.last() else return :clear
+  score_of(history[..history.size - 1], policy).after(latest, policy)
+}
+
+// Whether there have been this many rounds, and the latest of them were all clean.
+pub spec fn ends_clean(history: [Verdict], rounds: Int) -> Bool {
+  rounds <= history.size and every i in history.size - rounds..history.size { history[i] == :clean }
+}
+
+// A removed node is readmitted when it has had a full probation of clean rounds, and no sooner.
+pub proof fn readmission_takes_a_full_run(history: [Verdict], policy: Policy) {
+  require history.size > 0, score_of(history[..history.size - 1], policy) is :removed(_)
+
+  claim score_of(history, policy).is_member() == ends_clean(history, policy.probation)
+
+  clean_run_is_exact(history[..history.size - 1], policy)
+}
+
+// A penalty falls when there has been a full clean stretch, and no sooner. Then all of it goes.
+pub proof fn clearing_takes_a_full_run(history: [Verdict], policy: Policy) {
+  require history.size > 0
+
+  spec before = score_of(history[..history.size - 1], policy)
+  spec now = score_of(history, policy)
+
+  require before is :penalized(_, _)
+
+  claim if ends_clean(history, policy.clear_after) {
+    now == :clear
+  } else {
+    not now.is_member() or now.penalty() >= before.penalty()
+  }
+
+  clean_run_is_exact(history[..history.size - 1], policy)
+}
+
+spec fn is_clean_run(history: [Verdict], run: Int) -> Bool {
+  0 <= run < history.size and ends_clean(history, run) and history[history.size - run - 1] != :clean
+}
+
+proof fn clean_run_is_exact(history: [Verdict], policy: Policy) {
+  claim match score_of(history, policy) {
+    :clear => true
+    :penalized(_, run) => is_clean_run(history, run) and run < policy.clear_after
+    :removed(run) => is_clean_run(history, run) and run < policy.probation
+  }
+
+  if history.size > 0 { clean_run_is_exact(history[..history.size - 1], policy) }
+}

@@ -1,0 +1,49 @@
+const usual = Policy { remove_at: 3, clear_after: 2, probation: 4 }
+
+// Plays a round for each letter: x is faulty, ? is undecided and . is clean.
+fn play(rounds: Str, policy: Policy = usual) -> Score {
+  var score = Score.clear
+  for letter in rounds.bytes {
+    verdict: Verdict = match letter {
+      'x' => :faulty
+      '?' => :undecided
+      else => :clean
+    }
+
+    score = score.after(verdict, policy)
+  }
+
+  score
+}
+
+test "faults add up to a removal, even with short gaps between them" {
+  expect play("xx") == :penalized(2, 0)
+  expect play("xxx") == :removed(0)
+  expect play("x.x.x") == :removed(0)
+}
+
+test "a clean stretch clears the whole penalty" {
+  expect play("xx.") == :penalized(2, 1)
+  expect play("xx..") == :clear
+  expect play("xx..xx") == :penalized(2, 0)
+}
+
+test "an undecided round costs nothing, and breaks a clean stretch" {
+  expect play("???") == :clear
+  expect play("xx.?.") == :penalized(2, 1)
+}
+
+test "probation starts again after any round that isn't clean" {
+  slip = each("x", "?")
+  expect play("xxx...{slip}...") == :removed(3)
+  expect play("xxx...{slip}....") == :clear
+}
+
+test "a readmitted node starts with no penalty" { expect play("xxx....x") == :penalized(1, 0) }
+
+test "thresholds of one act at once" {
+  strict = Policy { remove_at: 1, clear_after: 1, probation: 1 }
+  expect play("x", strict) == :removed(0)
+  expect play("x.", strict) == :clear
+  expect play("x.", Policy { ..strict, remove_at: 2 }) == :clear
+}
