@@ -1,12 +1,12 @@
 # Notes
 
 ## Open questions
-- **What is "the stated fault limit"?** SPEC.md states none, so this program does. In each round:
-  - at most one node is *two-faced*, which means that its messages reach different nodes differently;
-  - and if any voters lie or are two-faced, the voters whose true report reaches everybody outnumber
-    them by two or more.
-
-  Losses that every node sees alike are otherwise unlimited, up to a dead bus.
+- **What is "the stated fault limit"?** SPEC.md states none, so this program does. A node is
+  *two-faced* in a round if its messages reach different nodes differently. A round in which nobody
+  lies or is two-faced is within the limit, however much is lost. Any other round is within it if:
+  - at most one node is two-faced, and
+  - the members whose true report reaches everybody are at least three, and at least two more than
+    the members that lie or are two-faced.
 - **Should a node that was deaf, or has restarted, be sent the others' scores?** It isn't. Every
   fault is put down to a sender, and every node keeps listening and scoring, even while it's removed.
   So scores that have split beyond the fault limit are not repaired.
@@ -20,3 +20,9 @@
 4. A removed node comes back only after its full probation of clean rounds in a row.
 5. One burst of interference doesn't retire a healthy computer, and a clean stretch clears its penalty.
 6. A node that stays silent is removed, so long as enough nodes are left to witness it.
+
+## Other rules
+- A removed node's report isn't counted, unless fewer than three members' reports arrive. Then every
+  report is, so that recovered nodes can take over from the last members.
+- A node reads its own messages back from the bus, so a report that's lost to everybody doesn't count
+  for its sender either.

@@ -1,0 +1,59 @@
+// The rules that each node follows. In a round, every node broadcasts a heartbeat and then a report
+// of the heartbeats that it missed, and votes on the reports that reach it. A node knows nothing
+// but what it receives, and that includes its own messages, which it reads back from the bus.
+import ./score { Policy, Score, Verdict }
+import ./vote { NodeId, Report, Table, min_witnesses, verdict_on }
+
+// The fewest reports that give every node enough witnesses other than itself.
+pub const quorum = min_witnesses + 1
+
+pub type Node {
+  pub readonly policy: Policy,
+  pub readonly scores: List<Score>,  // for every node, itself included
+}
+
+pub fn Node.new(node_count: Size, policy: Policy) -> Node {
+  Node { policy, scores: List.filled(node_count, Score.clear) }
+}
+
+// The report of a node that heard these heartbeats.
+pub fn report_of(heard: [Bool]) -> Report {
+  claim every sender in 0..heard.size { result.missed.has(sender) == not heard[sender] }
+
+  var missed = List<NodeId>()
+  for sender, was_heard in heard {
+    if not was_heard { missed.push(sender) }
+  }
+
+  Report { missed }
+}
+
+// The rows that count. Removed nodes have no vote, unless too few members were heard: otherwise the
+// last members' failure would leave nobody to remove them, or to readmit those who have recovered.
+pub fn Node.counted_rows(self, received: Table) -> Table {
+  require received.size == @scores.size
+
+  from_members: Table = List.filled_by(received.size, sender => if @scores[sender].is_member() {
+    received[sender]
+  } else {
+    none
+  })
+
+  if from_members.count(row => row is not none) >= quorum { from_members } else { received }
+}
+
+// Votes on every column, updates the scores, and returns the verdicts.
+pub fn Node.finish_round(edit self, received: Table) -> List<Verdict> {
+  require received.size == @scores.size
+
+  claim @policy == old @policy and @scores.size == received.size and result.size == received.size
+  claim every subject in 0..received.size {
+    result[subject] == verdict_on((old self).counted_rows(received), subject)
+      and @scores[subject] == (old @scores)[subject].after(result[subject], @policy)
+  }
+
+  rows = @counted_rows(received)
+  verdicts = List.filled_by(rows.size, subject => verdict_on(rows, subject))
+  @scores = List.filled_by(rows.size, subject => @scores[subject].after(verdicts[subject], @policy))
+  verdicts
+}
