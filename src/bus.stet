@@ -1,0 +1,65 @@
+// The simulated bus, for one round. Each link from a sender to a receiver has a fate of its own, so
+// a Bus can stand for any mix of losses and lies.
+import ./vote { NodeId, Report, Table }
+
+pub type ReportFate = intact | lost | forged(Report)
+
+// What becomes of one sender's two messages on their way to one receiver.
+pub data Link { carries_heartbeat: Bool = true, report: ReportFate = :intact }
+
+// One sender's links, to every node including itself.
+pub data Channel { links: List<Link> }
+
+pub fn Channel.is_two_faced(self) -> Bool { @links.any(link => link != @links[0]) }
+pub fn Channel.lies(self) -> Bool { @links.any(link => link.report is :forged(_)) }
+pub fn Channel.misleads(self) -> Bool { @lies() or @is_two_faced() }
+
+// Whether the sender's true report reaches everybody, and all of them get the same of its
+// heartbeat.
+pub fn Channel.is_truthful(self) -> Bool {
+  @links.all(link => link.report is :intact) and not @is_two_faced()
+}
+
+pub type Bus { pub readonly channels: List<Channel> }
+  claim every channel in @channels { channel.links.size == @channels.size }
+
+// A bus with no faults.
+pub fn Bus.new(node_count: Size) -> Bus {
+  Bus { channels: List.filled(node_count, Channel { links: List.filled(node_count, Link {}) }) }
+}
+
+pub fn Bus.lose_heartbeat(edit self, sender: NodeId, receiver: NodeId) {
+  @channels[sender].links[receiver].carries_heartbeat = false
+}
+
+pub fn Bus.lose_report(edit self, sender: NodeId, receiver: NodeId) {
+  @channels[sender].links[receiver].report = :lost
+}
+
+// A lie doesn't get through where the report is lost.
+pub fn Bus.forge_report(edit self, sender: NodeId, receiver: NodeId, lie: Report) {
+  if @channels[sender].links[receiver].report is :lost { return }
+  @channels[sender].links[receiver].report = :forged(lie)
+}
+
+// Whether each node's heartbeat reaches the receiver.
+pub fn Bus.heartbeats_at(self, receiver: NodeId) -> List<Bool> {
+  require 0 <= receiver < @channels.size
+
+  @channels.map(channel => channel.links[receiver].carries_heartbeat)
+}
+
+// What the receiver gets when each node sends its report.
+pub fn Bus.reports_at(self, receiver: NodeId, sent: [Report]) -> Table {
+  require 0 <= receiver < @channels.size, sent.size == @channels.size
+
+  List.filled_by(sent.size, sender => @channels[sender].links[receiver].deliver(sent[sender]))
+}
+
+pub fn Link.deliver(self, sent: Report) -> Report? {
+  match @report {
+    :intact => sent
+    :lost => none
+    :forged(lie) => lie
+  }
+}
