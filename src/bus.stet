@@ -50,8 +50,18 @@ pub fn Bus.heartbeats_at(self, receiver: NodeId) -> List<Bool> {
 }
 
 // What the receiver gets when each node sends its report.
+pub spec fn delivered(bus: Bus, receiver: NodeId, sent: [Report]) -> Table {
+  require 0 <= receiver < bus.channels.size, sent.size == bus.channels.size
+
+  claim result.size == sent.size
+
+  range_list(0, sent.size).map(sender => bus.channels[sender].links[receiver].deliver(sent[sender]))
+}
+
 pub fn Bus.reports_at(self, receiver: NodeId, sent: [Report]) -> Table {
   require 0 <= receiver < @channels.size, sent.size == @channels.size
+
+  claim result == delivered(self, receiver, sent)
 
   List.filled_by(sent.size, sender => @channels[sender].links[receiver].deliver(sent[sender]))
 }

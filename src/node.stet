@@ -2,7 +2,7 @@
 // of the heartbeats that it missed, and votes on the reports that reach it. A node knows nothing
 // but what it receives, and that includes its own messages, which it reads back from the bus.
 import ./score { Policy, Score, Verdict }
-import ./vote { NodeId, Report, Table, min_witnesses, verdict_on }
+import ./vote { NodeId, Report, Table, majority, min_witnesses, verdict_on }
 
 // The fewest reports that give every node enough witnesses other than itself.
 pub const quorum = min_witnesses + 1
@@ -30,8 +30,27 @@ pub fn report_of(heard: [Bool]) -> Report {
 
 // The rows that count. Removed nodes have no vote, unless too few members were heard: otherwise the
 // last members' failure would leave nobody to remove them, or to readmit those who have recovered.
-pub fn Node.counted_rows(self, received: Table) -> Table {
+pub spec fn counted(scores: [Score], received: Table) -> Table {
+  claim result.size == received.size
+
+  rows = members_rows(scores, received)
+  if rows.count(row => row is not none) >= 3 { rows } else { received }
+}
+
+pub spec fn members_rows(scores: [Score], received: Table) -> Table {
+  claim result.size == received.size
+
+  range_list(0, received.size).map(id => if is_member(scores, id) { received[id] } else { none })
+}
+
+pub spec fn is_member(scores: [Score], id: NodeId) -> Bool {
+  0 <= id < scores.size and scores[id] is not :removed(_)
+}
+
+fn Node.counted_rows(self, received: Table) -> Table {
   require received.size == @scores.size
+
+  claim result == counted(@scores, received)
 
   from_members: Table = List.filled_by(received.size, sender => if @scores[sender].is_member() {
     received[sender]
@@ -48,7 +67,7 @@ pub fn Node.finish_round(edit self, received: Table) -> List<Verdict> {
 
   claim @policy == old @policy and @scores.size == received.size and result.size == received.size
   claim every subject in 0..received.size {
-    result[subject] == verdict_on((old self).counted_rows(received), subject)
+    result[subject] == majority(counted(old @scores, received), subject)
       and @scores[subject] == (old @scores)[subject].after(result[subject], @policy)
   }
 

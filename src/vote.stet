@@ -13,25 +13,35 @@ pub type Table = List<Report?>
 // A majority isn't enough: when the other reports are lost, one liar is a majority.
 pub const min_witnesses = 2
 
-pub type Vote = missed | heard | abstained
+pub type Vote = missed | heard
 
-// One cell of the table. A node's opinion of itself is left out.
-pub fn vote_of(table: Table, voter: NodeId, subject: NodeId) -> Vote {
-  if voter == subject { return :abstained }
-  report = table[voter] else return :abstained
-  if report.missed.has(subject) { :missed } else { :heard }
+// Whether the voter's row casts this vote. A node's opinion of itself is left out.
+pub spec fn casts(table: Table, voter: NodeId, subject: NodeId, vote: Vote) -> Bool {
+  0 <= voter < table.size
+    and voter != subject
+    and table[voter] is some(report)
+    and report.missed.has(subject) == (vote == :missed)
 }
 
 pub spec fn votes(table: Table, subject: NodeId, vote: Vote) -> Int {
-  range_list(0, table.size).count(voter => vote_of(table, voter, subject) == vote)
+  range_list(0, table.size).count(voter => casts(table, voter, subject, vote))
+}
+
+// Either verdict needs more votes than the other, and at least two.
+pub spec fn majority(table: Table, subject: NodeId) -> Verdict {
+  missed = votes(table, subject, :missed)
+  heard = votes(table, subject, :heard)
+  if missed > max(heard, 1) {
+    :faulty
+  } else if heard > max(missed, 1) {
+    :clean
+  } else {
+    :undecided
+  }
 }
 
 pub fn verdict_on(table: Table, subject: NodeId) -> Verdict {
-  // Either verdict needs more votes than the other, and at least two.
-  claim (result == :faulty)
-    == (votes(table, subject, :missed) > max(votes(table, subject, :heard), 1))
-  claim (result == :clean)
-    == (votes(table, subject, :heard) > max(votes(table, subject, :missed), 1))
+  claim result == majority(table, subject)
 
   missed = count_votes(table, subject, :missed)
   heard = count_votes(table, subject, :heard)
@@ -43,13 +53,17 @@ fn count_votes(table: Table, subject: NodeId, vote: Vote) -> Int {
   claim result == votes(table, subject, vote)
 
   var count = 0
-  for voter in 0..table.size {
-    invariant count == range_list(0, voter).count(each => vote_of(table, each, subject) == vote)
+  for voter, row in table {
+    invariant count == range_list(0, voter).count(each => casts(table, each, subject, vote))
 
-    if vote_of(table, voter, subject) == vote { count += 1 }
+    if voter != subject and row is some(report) and report.vote_on(subject) == vote { count += 1 }
   }
 
   count
+}
+
+fn Report.vote_on(self, subject: NodeId) -> Vote {
+  if @missed.has(subject) { :missed } else { :heard }
 }
 
 // Two tables that differ only in a node's own row give the same verdict on that node.
