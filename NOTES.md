@@ -5,8 +5,8 @@
   *two-faced* in a round if its messages reach different nodes differently. A round in which nobody
   lies or is two-faced is within the limit, however much is lost. Any other round is within it if:
   - at most one node is two-faced, and
-  - the members whose true report reaches everybody are at least three, and at least two more than
-    the members that lie or are two-faced.
+  - the *truthful* members are at least three, and at least two more than the members that lie or
+    are two-faced. A truthful node does neither, and its report reaches everybody.
 - **Should a node that was deaf, or has restarted, be sent the others' scores?** It isn't. Every
   fault is put down to a sender, and every node keeps listening and scoring, even while it's removed.
   So scores that have split beyond the fault limit are not repaired.

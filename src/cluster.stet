@@ -1,7 +1,10 @@
 // All the nodes, run a round at a time over the simulated bus.
-import ./bus { Bus, Channel }
-import ./node { Node, quorum, report_of }
+import ./bus { Bus, delivered }
+import ./limit { is_within_limit, keeps_limit }
+import ./node { Node, has_voted, quorum, report_of }
+import ./round { Round }
 import ./score { Policy, Score, Verdict }
+import ./vote { NodeId, Report }
 
 pub type NodeCount = Size where it >= quorum, "has to be at least 3"
 
@@ -10,39 +13,55 @@ pub type Cluster {
   pub readonly has_kept_limit: Bool,  // whether every round so far was within the fault limit
 }
   claim @nodes.size > 0
-  claim every node in @nodes { node.scores.size == @nodes.size }
+  claim every node in @nodes {
+    node.scores.size == @nodes.size and node.policy == @nodes[0].policy
+  }
+
+  // Within the fault limit, all nodes hold identical scores after every round.
+  claim if @has_kept_limit {
+    every node in @nodes { node.scores == @nodes[0].scores }
+  }
 
 pub fn Cluster.new(node_count: NodeCount, policy: Policy) -> Cluster {
   Cluster { nodes: List.filled(node_count, Node(node_count, policy)), has_kept_limit: true }
-}
-
-// The fault limit, for a round that begins with these scores. Only the simulator can tell whether
-// it's kept, and the nodes never ask.
-pub fn is_within_limit(bus: Bus, scores: [Score]) -> Bool {
-  require bus.channels.size == scores.size
-
-  if not bus.channels.any(channel => channel.misleads()) { return true }
-
-  var truthful = 0, misleading = 0
-  for sender, channel in bus.channels {
-    if scores[sender].is_member() and channel.is_truthful() { truthful += 1 }
-    if scores[sender].is_member() and channel.misleads() { misleading += 1 }
-  }
-
-  // The margin is two because a truthful node has no vote in its own column.
-  bus.channels.count(channel => channel.is_two_faced()) <= 1
-    and truthful >= max(quorum, misleading + 2)
 }
 
 // Runs one round, and returns the verdicts that each node reached.
 pub fn Cluster.run_round(edit self, bus: Bus) -> List<List<Verdict>> {
   require bus.channels.size == @nodes.size
 
-  @has_kept_limit = @has_kept_limit and is_within_limit(bus, @nodes[0].scores)
+  claim @nodes.size == old @nodes.size
+  claim @has_kept_limit == (old @has_kept_limit and keeps_limit(bus, (old @nodes)[0].scores))
+
+  has_kept_limit = @has_kept_limit and is_within_limit(bus, @nodes[0].scores)
   sent = List.filled_by(@nodes.size, id => report_of(bus.heartbeats_at(id)))
+  spec round = Round { bus, sent, scores: @nodes[0].scores }
+  prove round.is_valid()
+  verdicts = finish_round(edit @nodes, bus, sent)
+  @has_kept_limit = has_kept_limit
+  proof round.all_verdicts_agree()
+  verdicts
+}
+
+// Hands each node the reports that reach it.
+fn finish_round(edit nodes: List<Node>, bus: Bus, sent: [Report]) -> List<List<Verdict>> {
+  proved require bus.channels.size == nodes.size, sent.size == nodes.size
+  proved require every node in nodes { node.scores.size == nodes.size }
+
+  claim nodes.size == sent.size and result.size == sent.size
+  claim every id in 0..sent.size {
+    has_voted((old nodes)[id], nodes[id], delivered(bus, id, sent), result[id])
+  }
+
   var verdicts = List<List<Verdict>>()
-  for id in 0..@nodes.size {
-    verdicts.push(@nodes[id].finish_round(bus.reports_at(id, sent)))
+  for id in 0..sent.size {
+    invariant nodes.size == sent.size and verdicts.size == id
+    invariant every later in id..sent.size { nodes[later] == (old nodes)[later] }
+    invariant every done in 0..id {
+      has_voted((old nodes)[done], nodes[done], delivered(bus, done, sent), verdicts[done])
+    }
+
+    verdicts.push(nodes[id].finish_round(bus.reports_at(id, sent)))
   }
 
   verdicts

@@ -1,5 +1,3 @@
-import ./vote { NodeId, Report }
-
 const usual = Policy { remove_at: 2, clear_after: 2, probation: 2 }
 
 fn silence(edit bus: Bus, sender: NodeId, receivers: [NodeId]) {

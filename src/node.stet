@@ -61,15 +61,22 @@ fn Node.counted_rows(self, received: Table) -> Table {
   if from_members.count(row => row is not none) >= quorum { from_members } else { received }
 }
 
+// Whether a node reached the majority's verdict in each column, and moved each score by it.
+pub spec fn has_voted(before: Node, now: Node, received: Table, verdicts: [Verdict]) -> Bool {
+  now.policy == before.policy
+    and now.scores.size == before.scores.size
+    and verdicts.size == before.scores.size
+    and every subject in 0..verdicts.size {
+      verdicts[subject] == majority(counted(before.scores, received), subject)
+        and now.scores[subject] == before.scores[subject].after(verdicts[subject], before.policy)
+    }
+}
+
 // Votes on every column, updates the scores, and returns the verdicts.
 pub fn Node.finish_round(edit self, received: Table) -> List<Verdict> {
   require received.size == @scores.size
 
-  claim @policy == old @policy and @scores.size == received.size and result.size == received.size
-  claim every subject in 0..received.size {
-    result[subject] == majority(counted(old @scores, received), subject)
-      and @scores[subject] == (old @scores)[subject].after(result[subject], @policy)
-  }
+  claim has_voted(old self, self, received, result)
 
   rows = @counted_rows(received)
   verdicts = List.filled_by(rows.size, subject => verdict_on(rows, subject))
