@@ -20,6 +20,10 @@ pub fn Channel.is_truthful(self) -> Bool {
   @links.all(link => link.report is :intact) and not @is_two_faced()
 }
 
+pub spec fn Channel.is_heard_by_all(self) -> Bool {
+  every link in @links { link.carries_heartbeat }
+}
+
 pub type Bus { pub readonly channels: List<Channel> }
   claim every channel in @channels { channel.links.size == @channels.size }
 

@@ -2,7 +2,7 @@
 import ./bus { Bus, delivered }
 import ./limit { is_within_limit, keeps_limit }
 import ./node { Node, has_voted, quorum, report_of }
-import ./round { Round }
+import ./round { Round, is_fair }
 import ./score { Policy, Score, Verdict }
 import ./vote { NodeId, Report }
 
@@ -23,6 +23,11 @@ pub type Cluster {
   }
 
 pub fn Cluster.new(node_count: NodeCount, policy: Policy) -> Cluster {
+  claim result.has_kept_limit and result.nodes.size == node_count
+  claim every node in result.nodes {
+    node.policy == policy and node.scores.all(score => score is :clear)
+  }
+
   Cluster { nodes: List.filled(node_count, Node(node_count, policy)), has_kept_limit: true }
 }
 
@@ -33,14 +38,39 @@ pub fn Cluster.run_round(edit self, bus: Bus) -> List<List<Verdict>> {
   claim @nodes.size == old @nodes.size
   claim @has_kept_limit == (old @has_kept_limit and keeps_limit(bus, (old @nodes)[0].scores))
 
+  // Each node's verdicts are fair, and nothing else moves its scores.
+  claim result.size == @nodes.size and every verdicts in result { verdicts.size == @nodes.size }
+  claim every id, before in old @nodes {
+    @nodes[id].policy == before.policy and every subject, verdict in result[id] {
+      is_fair(verdict, bus, subject, @has_kept_limit)
+        and @nodes[id].scores[subject] == before.scores[subject].after(verdict, before.policy)
+    }
+  }
+
+  // One false accuser can't hurt a node whose heartbeat reached everybody, whatever else is lost.
+  // Within the fault limit, nor can several.
+  claim if @has_kept_limit or bus.channels.count(channel => channel.lies()) <= 1 {
+    every id, before in old @nodes {
+      every subject, channel in bus.channels {
+        if channel.is_heard_by_all() {
+          is_unharmed(before.scores[subject], @nodes[id].scores[subject])
+        }
+      }
+    }
+  }
+
   has_kept_limit = @has_kept_limit and is_within_limit(bus, @nodes[0].scores)
   sent = List.filled_by(@nodes.size, id => report_of(bus.heartbeats_at(id)))
   spec round = Round { bus, sent, scores: @nodes[0].scores }
-  prove round.is_valid()
+  proof round.all_verdicts_agree()
+  proof round.all_verdicts_are_fair(@nodes, has_kept_limit)
   verdicts = finish_round(edit @nodes, bus, sent)
   @has_kept_limit = has_kept_limit
-  proof round.all_verdicts_agree()
   verdicts
+}
+
+spec fn is_unharmed(before: Score, now: Score) -> Bool {
+  now.penalty() <= before.penalty() and (now.is_member() or not before.is_member())
 }
 
 // Hands each node the reports that reach it.

@@ -1,7 +1,7 @@
 // Why a round's vote comes out right. This module is all proof, and none of it runs.
-import ./bus { Bus, Link, delivered }
-import ./limit { is_truthful_member, keeps_limit, only_loses, truth_prevails }
-import ./node { counted, members_rows }
+import ./bus { Bus, Channel, Link, delivered }
+import ./limit { is_misleading_member, is_truthful_member, keeps_limit, only_loses, truth_prevails }
+import ./node { Node, counted, members_rows }
 import ./score { Score, Verdict }
 import ./vote { NodeId, Report, Table, Vote, casts, majority, votes }
 
@@ -76,8 +76,9 @@ proof fn Round.verdicts_agree(self, a: NodeId, b: NodeId, subject: NodeId) {
     prove every id in 0..@size() { id == subject or @table(a)[id] == @table(b)[id] }
     same_rows_same_verdict(@table(a), @table(b), subject)
   } else {
-    @truthful_members_decide(a, subject)
-    @truthful_members_decide(b, subject)
+    is_heard = @bus.channels[subject].links[0].carries_heartbeat
+    @truthful_members_decide(a, subject, is_heard)
+    @truthful_members_decide(b, subject, is_heard)
   }
 }
 
@@ -111,44 +112,143 @@ proof fn Round.only_members_count(self, receiver: NodeId) {
     if is_truthful_member(@bus, @scores, id) { has_row(rows, id) }
   }
 
-  count_rows_by_id(rows)
+  count_by_id(rows, row => row is not none, id => has_row(rows, id))
   prove range_list(0, @size()).count(id => is_truthful_member(@bus, @scores, id))
     <= range_list(0, @size()).count(id => has_row(rows, id))
 }
 
-// All the truthful members say the same of a node that isn't two-faced, and they win its column.
-proof fn Round.truthful_members_decide(self, receiver: NodeId, subject: NodeId) {
-  require @is_valid(), @has(receiver), @has(subject), truth_prevails(@bus, @scores)
-  require not @bus.channels[subject].is_two_faced()
+// What a verdict has to be on a node whose heartbeat reached everybody, or nobody. It's never wrong
+// within the fault limit, or with only one liar. Within the limit, three truthful nodes decide it.
+pub spec fn is_fair(verdict: Verdict, bus: Bus, subject: NodeId, is_within_limit: Bool) -> Bool {
+  every is_heard: Bool {
+    if is_unanimous(bus, subject, is_heard) {
+      if is_within_limit and bus.channels.count(channel => channel.is_truthful()) >= 3 {
+        verdict == deserved(is_heard)
+      } else if is_within_limit or bus.channels.count(channel => channel.lies()) <= 1 {
+        verdict != deserved(not is_heard)
+      }
+    }
+  }
+}
 
-  claim @verdict(receiver, subject)
-    == if @bus.channels[subject].links[0].carries_heartbeat { :clean } else { :faulty }
+// Whether everybody heard the subject's heartbeat, or with `is_heard` false, everybody missed it.
+spec fn is_unanimous(bus: Bus, subject: NodeId, is_heard: Bool) -> Bool {
+  0 <= subject < bus.channels.size
+    and every link in bus.channels[subject].links { link.carries_heartbeat == is_heard }
+}
 
-  is_heard = @bus.channels[subject].links[0].carries_heartbeat
-  right: Vote = if is_heard { :heard } else { :missed }
-  wrong: Vote = if is_heard { :missed } else { :heard }
+spec fn deserved(is_heard: Bool) -> Verdict {
+  if is_heard { :clean } else { :faulty }
+}
+
+spec fn true_vote(is_heard: Bool) -> Vote {
+  if is_heard { :heard } else { :missed }
+}
+
+// Beyond the fault limit, each node may begin the round with scores of its own.
+pub proof fn Round.all_verdicts_are_fair(self, nodes: [Node], is_within_limit: Bool) {
+  require @is_valid(), nodes.size == @size()
+  require if is_within_limit {
+    keeps_limit(@bus, @scores) and every node in nodes { node.scores == @scores }
+  }
+
+  claim every id, node in nodes {
+    every subject in 0..@size() {
+      is_fair(@seen_by(node).verdict(id, subject), @bus, subject, is_within_limit)
+    }
+  } by {
+    @seen_by(node).verdict_is_fair(id, subject, is_within_limit)
+  }
+}
+
+spec fn Round.seen_by(self, node: Node) -> Round { Round { ..self, scores: node.scores } }
+
+proof fn Round.verdict_is_fair(self, receiver: NodeId, subject: NodeId, is_within_limit: Bool) {
+  require @is_valid(), @has(receiver), not is_within_limit or keeps_limit(@bus, @scores)
+
+  claim is_fair(@verdict(receiver, subject), @bus, subject, is_within_limit)
+
+  is_heard = is_unanimous(@bus, subject, true)
+  if is_unanimous(@bus, subject, is_heard) {
+    prove @bus.channels[subject].links[0].carries_heartbeat == is_heard
+    if is_within_limit and truth_prevails(@bus, @scores) {
+      @truthful_members_decide(receiver, subject, is_heard)
+    } else if is_within_limit {
+      @losses_do_not_mislead(receiver, subject, is_heard)
+    } else {
+      @only_liars_vote_wrong(receiver, subject, is_heard)
+    }
+  }
+}
+
+// The truthful members all say the same of the subject, and they win its column.
+proof fn Round.truthful_members_decide(self, receiver: NodeId, subject: NodeId, is_heard: Bool) {
+  require @is_valid(), @has(receiver), is_unanimous(@bus, subject, is_heard)
+  require truth_prevails(@bus, @scores)
+
+  claim @verdict(receiver, subject) == deserved(is_heard)
+
   table = @table(receiver)
   @only_members_count(receiver)
   count_all_but_one(
     @size(),
     subject,
     id => is_truthful_member(@bus, @scores, id),
-    id => casts(table, id, subject, right),
+    id => casts(table, id, subject, true_vote(is_heard)),
   )
+  prove votes(table, subject, true_vote(not is_heard))
+    <= range_list(0, @size()).count(id => is_misleading_member(@bus, @scores, id))
+}
+
+proof fn Round.only_liars_vote_wrong(self, receiver: NodeId, subject: NodeId, is_heard: Bool) {
+  require @is_valid(), @has(receiver), is_unanimous(@bus, subject, is_heard)
+
+  claim votes(@table(receiver), subject, true_vote(not is_heard))
+    <= @bus.channels.count(channel => channel.lies())
+
+  count_by_id(@bus.channels, channel => channel.lies(), id => is_liar(@bus, id))
+  prove every id in 0..@size() {
+    if casts(@table(receiver), id, subject, true_vote(not is_heard)) { @bus.channels[id].lies() }
+  }
+}
+
+// Every row that arrives is true, and three rows give each column its two witnesses.
+proof fn Round.losses_do_not_mislead(self, receiver: NodeId, subject: NodeId, is_heard: Bool) {
+  require @is_valid(), @has(receiver), is_unanimous(@bus, subject, is_heard), only_loses(@bus)
+
+  claim @verdict(receiver, subject) != deserved(not is_heard)
+  claim if @bus.channels.count(channel => channel.is_truthful()) >= 3 {
+    @verdict(receiver, subject) == deserved(is_heard)
+  }
+
+  received = @received(receiver)
+  table = @table(receiver)
+  prove every id in 0..@size() { not casts(table, id, subject, true_vote(not is_heard)) }
+  prove votes(table, subject, true_vote(not is_heard)) == 0
+  count_by_id(@bus.channels, channel => channel.is_truthful(), id => has_row(received, id))
+  count_by_id(received, row => row is not none, id => has_row(received, id))
+  count_by_id(table, row => row is not none, id => has_row(table, id))
   count_all_but_one(
     @size(),
-    -1,
-    id => casts(table, id, subject, wrong),
-    id => limit.is_misleading_member(@bus, @scores, id),
+    subject,
+    id => has_row(table, id),
+    id => casts(table, id, subject, true_vote(is_heard)),
   )
-  prove votes(table, subject, right) > max(votes(table, subject, wrong), 1)
+}
+
+spec fn is_liar(bus: Bus, id: NodeId) -> Bool {
+  0 <= id < bus.channels.size and bus.channels[id].lies()
 }
 
 spec fn has_row(table: Table, id: NodeId) -> Bool { 0 <= id < table.size and table[id] is not none }
 
-proof fn count_rows_by_id(table: Table) {
-  claim table.count(row => row is not none)
-    == range_list(0, table.size).count(id => has_row(table, id))
+// Counting items is the same as counting their positions.
+proof fn count_by_id<T: Exact>(items: [T], by_item: fn(T) -> Bool, by_id: fn(NodeId) -> Bool) {
+  require every id, item in items { by_item(item) == by_id(id) }
+
+  claim items.count(by_item) == range_list(0, items.size).count(by_id)
+
+  if items.size > 0 { count_by_id(items[..items.size - 1], by_item, by_id) }
 }
 
 // If every id that passes f passes g too, apart from one, then g's count is short by that one at
