@@ -40,10 +40,14 @@ pub fn Bus.lose_report(edit self, sender: NodeId, receiver: NodeId) {
   @channels[sender].links[receiver].report = :lost
 }
 
-// A lie doesn't get through where the report is lost.
+// A second lie adds to the first, and neither gets through where the report is lost.
 pub fn Bus.forge_report(edit self, sender: NodeId, receiver: NodeId, lie: Report) {
-  if @channels[sender].links[receiver].report is :lost { return }
-  @channels[sender].links[receiver].report = :forged(lie)
+  edit link = @channels[sender].links[receiver]
+  link.report = match link.report {
+    :intact => :forged(lie)
+    :forged(earlier) => :forged(Report { missed: earlier.missed + lie.missed })
+    :lost => :lost
+  }
 }
 
 // Whether each node's heartbeat reaches the receiver.
