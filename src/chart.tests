@@ -1,0 +1,33 @@
+import ./vote { Report }
+
+const strict = Policy { remove_at: 1, clear_after: 4, probation: 5 }
+
+test "a cell has the penalty, and then the verdict or the clean run" {
+  chart = Chart(3, 20, strict)
+  expect chart.cell(:clear, :clean) == "0"
+  expect chart.cell(:clear, :undecided) == "0 ?"
+  expect chart.cell(:penalized(2, 0), :faulty) == "2 x"
+  expect chart.cell(:penalized(2, 3), :clean) == "2 3/4"
+  expect chart.cell(:removed(1), :clean) == "out 1/5"
+}
+
+test "columns widen for long runs and large thresholds" {
+  expect Chart(2, 20, strict).heading() == "round  node 1   node 2\n"
+  expect Chart(2, 1_000_000, Policy { ..strict, probation: 100 }).heading()
+    == "  round  node 1       node 2\n"
+}
+
+test "nodes that agree share a line" {
+  chart = Chart(3, 20, strict)
+  before = List.filled(3, Node(3, strict))
+  var remover = Node(3, strict), keeper = Node(3, strict)
+  removed = remover.finish_round(List.filled(3, some(Report { missed: [1] })))
+  kept = keeper.finish_round(List.filled(3, some(Report { missed: [] })))
+  expect chart.round_lines(7, before, [remover, remover, remover], [removed, removed, removed])
+    == "    7  0        out x    0        node 2 removed\n"
+  expect chart.round_lines(7, before, [remover, keeper, remover], [removed, kept, removed]).lines()
+    == [
+      "    7  0        out x    0        as seen by 1,3; node 2 removed",
+      "    7  0        0        0        as seen by 2",
+    ]
+}
