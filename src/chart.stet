@@ -32,18 +32,18 @@ pub fn Chart.round_lines(
   before: [Node],
   now: [Node],
   verdicts: [List<Verdict>],
-) -> Text {
+) -> List<Text> {
   var holders = Map<View, List<Text>>()
   for id, node in now {
     view = @view(before[id].scores, node.scores, verdicts[id])
     holders.get_or_insert(view, []).push("{id + 1}")
   }
 
-  var lines = ""
+  var lines = List<Text>()
   for view, names in holders {
     var notes = copy view.events
     if holders.size > 1 { notes.insert(0, "as seen by {names.join(",")}") }
-    lines += @line("{round}", view.cells, notes)
+    lines.push(@line("{round}", view.cells, notes))
   }
 
   lines
@@ -79,6 +79,5 @@ fn Chart.cell(self, score: Score, verdict: Verdict) -> Text {
 
 fn Chart.line(self, round: Str, cells: [Text], notes: [Text]) -> Text {
   columns = cells.map(cell => cell.pad_end(@cell_width)).join("  ")
-  line = "{round.pad_start(@round_width)}  {columns}  {notes.join("; ")}"
-  "{line.trim_end()}\n"
+  "{round.pad_start(@round_width)}  {columns}  {notes.join("; ")}".trim_end()
 }

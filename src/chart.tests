@@ -12,9 +12,9 @@ test "a cell has the penalty, and then the verdict or the clean run" {
 }
 
 test "columns widen for long runs and large thresholds" {
-  expect Chart(2, 20, strict).heading() == "round  node 1   node 2\n"
+  expect Chart(2, 20, strict).heading() == "round  node 1   node 2"
   expect Chart(2, 1_000_000, Policy { ..strict, probation: 100 }).heading()
-    == "  round  node 1       node 2\n"
+    == "  round  node 1       node 2"
 }
 
 test "nodes that agree share a line" {
@@ -24,10 +24,9 @@ test "nodes that agree share a line" {
   removed = remover.finish_round(List.filled(3, some(Report { missed: [1] })))
   kept = keeper.finish_round(List.filled(3, some(Report { missed: [] })))
   expect chart.round_lines(7, before, [remover, remover, remover], [removed, removed, removed])
-    == "    7  0        out x    0        node 2 removed\n"
-  expect chart.round_lines(7, before, [remover, keeper, remover], [removed, kept, removed]).lines()
-    == [
-      "    7  0        out x    0        as seen by 1,3; node 2 removed",
-      "    7  0        0        0        as seen by 2",
-    ]
+    == ["    7  0        out x    0        node 2 removed"]
+  expect chart.round_lines(7, before, [remover, keeper, remover], [removed, kept, removed]) == [
+    "    7  0        out x    0        as seen by 1,3; node 2 removed",
+    "    7  0        0        0        as seen by 2",
+  ]
 }

@@ -1,12 +1,13 @@
 // All the nodes, run a round at a time over the simulated bus.
 import ./bus { Bus, delivered }
 import ./limit { is_within_limit, keeps_limit }
-import ./node { Node, has_voted, quorum, report_of }
+import ./node { Node, has_voted, report_of }
 import ./round { Round, is_fair }
 import ./score { Policy, Score, Verdict }
 import ./vote { NodeId, Report }
 
-pub type NodeCount = Size where it >= quorum, "has to be at least 3"
+// With fewer, no node would have two witnesses.
+pub type NodeCount = Size where it >= 3, "has to be at least 3"
 
 pub type Cluster {
   pub readonly nodes: List<Node>,
