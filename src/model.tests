@@ -1,0 +1,116 @@
+// Compares long random runs, within the fault limit and beyond it, with a plain model of README.md.
+// The model has no bus and no running scores, and shares only data types with the program.
+import random
+import ./cluster { Cluster }
+import ./faults { Burst, BusTime, Fault, bus_in_round }
+import ./score { Policy, Verdict }
+
+data Model { size: Size, policy: Policy, bursts: List<Burst>, faults: List<Fault> }
+
+fn Model.faults_on(self, round: Int, sender: Int, receiver: Int) -> List<Fault> {
+  @faults.filter(fault => {
+    var next: Int = fault.first_round
+    while next < round { next += fault.period }
+    is_seen = if fault.receivers is some(chosen) { chosen.has(receiver) } else { true }
+    fault.node == sender and next == round and round <= (fault.last_round else round) and is_seen
+  })
+}
+
+fn Model.is_lost(self, round: Int, slot: Int, receiver: Int) -> Bool {
+  is_jammed = @bursts.any(burst => {
+    first = burst.first.round * 100 + (burst.first.slot else 0)
+    last = burst.last.round * 100 + (burst.last.slot else 99)
+    first <= round * 100 + slot <= last
+  })
+
+  is_jammed
+    or @faults_on(round, (slot - 1) % @size, receiver).any(fault => fault.symptom is :silent)
+}
+
+fn Model.says_missed(self, round: Int, voter: Int, receiver: Int, subject: Int) -> Bool {
+  lies = @faults_on(round, voter, receiver)
+  if lies.is_empty() { return @is_lost(round, subject + 1, voter) }
+  lies.any(lie => lie.symptom is :accuses(victims) and victims.has(subject))
+}
+
+// The penalty after these verdicts. From `remove_at` up, the node is out.
+fn Model.penalty(self, history: [Verdict]) -> Int {
+  var penalty = 0
+  for at, verdict in history {
+    if verdict is :faulty { penalty += 1 }
+    needed = if penalty >= @policy.remove_at { @policy.probation } else { @policy.clear_after }
+    if history[..at + 1].last_items(needed).count(past => past is :clean) == needed { penalty = 0 }
+  }
+
+  penalty
+}
+
+fn Model.verdicts(self, round: Int, receiver: Int, histories: [List<Verdict>]) -> List<Verdict> {
+  ids = List.filled_by(@size, id => id)
+  arrived = ids.filter(id => not @is_lost(round, @size + id + 1, receiver))
+  members = arrived.filter(id => @penalty(histories[id]) < @policy.remove_at)
+  voters = if members.size >= 3 { members } else { arrived }
+  ids.map(subject => {
+    others = voters.filter(voter => voter != subject)
+    missed = others.count(voter => @says_missed(round, voter, receiver, subject))
+    heard = others.size - missed
+    if missed >= 2 and missed > heard { return Verdict.faulty }
+    if heard >= 2 and heard > missed { Verdict.clean } else { Verdict.undecided }
+  })
+}
+
+const rounds = 30
+
+fn some_nodes(edit rng: random.Rng, size: Size) -> List<Int> {
+  List.filled_by(rng.below(size), _ => rng.below(size))
+}
+
+fn random_model(seed: Int) -> Model {
+  var rng = random.new(seed)
+  size = rng.between(3, 7)
+  policy = Policy {
+    remove_at: rng.between(1, 3),
+    clear_after: rng.between(1, 4),
+    probation: rng.between(1, 5),
+  }
+
+  bursts = List.filled_by(rng.below(4), _ => {
+    first = BusTime { round: rng.between(1, rounds), slot: rng.between(1, size) }
+    Burst {
+      first,
+      last: BusTime { round: first.round + rng.below(3), slot: rng.between(size, 2 * size) },
+    }
+  })
+
+  faults = List.filled_by(rng.below(7), _ => {
+    first_round = rng.between(1, rounds)
+    Fault {
+      node: rng.below(size),
+      symptom: if rng.chance(0.6) { :silent } else { :accuses(some_nodes(edit rng, size)) },
+      first_round,
+      last_round: first_round + rng.below(15),
+      period: rng.between(1, 2),
+      receivers: if rng.chance(0.5) { none } else { some_nodes(edit rng, size) },
+    }
+  })
+
+  Model { size, policy, bursts, faults }
+}
+
+test "every node's verdicts and scores match the model's" (seed: Int) {
+  model = random_model(seed)
+  var cluster = Cluster(model.size, model.policy)
+  var histories = List.filled(model.size, List.filled(model.size, List<Verdict>()))
+  for round in 1..=rounds {
+    verdicts = cluster.run_round(bus_in_round(round, model.size, model.bursts, model.faults))
+    for id, node in cluster.nodes {
+      expect verdicts[id] == model.verdicts(round, id, histories[id])
+      for subject, score in node.scores {
+        histories[id][subject].push(verdicts[id][subject])
+        penalty = model.penalty(histories[id][subject])
+        expect score.is_member() == (penalty < model.policy.remove_at)
+        if score.is_member() { expect score.penalty() == penalty }
+      }
+    }
+  }
+}
