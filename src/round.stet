@@ -93,12 +93,6 @@ proof fn one_is_two_faced(bus: Bus, a: NodeId, b: NodeId) {
   require bus.channels.count(channel => channel.is_two_faced()) <= 1
 
   claim if bus.channels[a].is_two_faced() and bus.channels[b].is_two_faced() { a == b }
-
-  count_join(
-    bus.channels[..max(a, b)],
-    bus.channels[max(a, b)..],
-    channel => channel.is_two_faced(),
-  )
 }
 
 // Three members' reports reach everybody, so nobody turns to the removed nodes.
@@ -112,7 +106,6 @@ proof fn Round.only_members_count(self, receiver: NodeId) {
     if is_truthful_member(@bus, @scores, id) { has_row(rows, id) }
   }
 
-  count_by_id(rows, row => row is not none, id => has_row(rows, id))
   prove range_list(0, @size()).count(id => is_truthful_member(@bus, @scores, id))
     <= range_list(0, @size()).count(id => has_row(rows, id))
 }
@@ -206,7 +199,6 @@ proof fn Round.only_liars_vote_wrong(self, receiver: NodeId, subject: NodeId, is
   claim votes(@table(receiver), subject, true_vote(not is_heard))
     <= @bus.channels.count(channel => channel.lies())
 
-  count_by_id(@bus.channels, channel => channel.lies(), id => is_liar(@bus, id))
   prove every id in 0..@size() {
     if casts(@table(receiver), id, subject, true_vote(not is_heard)) { @bus.channels[id].lies() }
   }
@@ -226,7 +218,6 @@ proof fn Round.losses_do_not_mislead(self, receiver: NodeId, subject: NodeId, is
   prove every id in 0..@size() { not casts(table, id, subject, true_vote(not is_heard)) }
   prove votes(table, subject, true_vote(not is_heard)) == 0
   count_by_id(@bus.channels, channel => channel.is_truthful(), id => has_row(received, id))
-  count_by_id(received, row => row is not none, id => has_row(received, id))
   count_by_id(table, row => row is not none, id => has_row(table, id))
   count_all_but_one(
     @size(),
@@ -234,10 +225,6 @@ proof fn Round.losses_do_not_mislead(self, receiver: NodeId, subject: NodeId, is
     id => has_row(table, id),
     id => casts(table, id, subject, true_vote(is_heard)),
   )
-}
-
-spec fn is_liar(bus: Bus, id: NodeId) -> Bool {
-  0 <= id < bus.channels.size and bus.channels[id].lies()
 }
 
 spec fn has_row(table: Table, id: NodeId) -> Bool { 0 <= id < table.size and table[id] is not none }

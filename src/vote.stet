@@ -54,8 +54,6 @@ fn count_votes(table: Table, subject: NodeId, vote: Vote) -> Int {
 
   var count = 0
   for voter, row in table {
-    invariant count == range_list(0, voter).count(each => casts(table, each, subject, vote))
-
     if voter != subject and row is some(report) and report.vote_on(subject) == vote { count += 1 }
   }
 
