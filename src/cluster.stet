@@ -6,8 +6,9 @@ import ./round { Round, is_fair }
 import ./score { Policy, Score, Verdict }
 import ./vote { NodeId, Report }
 
-// With fewer, no node would have two witnesses.
-pub type NodeCount = Size where it >= 3, "has to be at least 3"
+// With fewer than three, no node has two witnesses. For a Size, the help would say "at least 0".
+pub type NodeCount = Int
+  where it >= 3, "has to be at least 3", Size.of(it) is not none, "is too large"
 
 pub type Cluster {
   pub readonly nodes: List<Node>,

@@ -11,7 +11,7 @@ import ./score { Policy, Positive }
 
 // Simulates nodes that vote out a flaky one, and prints their scores.
 data Options {
-  nodes: NodeCount = 5,       // how many nodes share the bus
+  nodes: NodeCount = 5,       // how many nodes share the bus, from 3 up
   rounds: Positive = 20,      // how many rounds to run
   remove_at: Positive = 3,    // the penalty that removes a node
   clear_after: Positive = 4,  // clean rounds in a row that clear a penalty
