@@ -18,7 +18,8 @@
 2. One false accuser can't penalize a healthy node. Within the fault limit, nor can several.
 3. A node's opinion of itself never counts.
 4. A removed node comes back only after its full probation of clean rounds in a row.
-5. One burst of interference doesn't retire a healthy computer, and a clean stretch clears its penalty.
+5. One burst of interference doesn't retire a healthy computer: however long, it costs one point at
+   most, and a clean stretch clears that.
 6. A node that stays silent is removed, so long as enough nodes are left to witness it.
 
 ## Other rules
@@ -26,3 +27,8 @@
   report is, so that recovered nodes can take over from the last members.
 - A node reads its own messages back from the bus, so a report that's lost to everybody doesn't count
   for its sender either.
+- A heartbeat that only a minority missed is voted clean, and one that exactly half missed is
+  undecided, however often it happens.
+- A lost report costs its sender nothing.
+- A node's `accuses` faults add up when they overlap, and a lost report carries no lie.
+- A burst or a fault that begins after the last round is accepted, and has no effect.
