@@ -7,6 +7,8 @@
   - at most one node is two-faced, and
   - the *truthful* members are at least three, and at least two more than the members that lie or
     are two-faced. A truthful node does neither, and its report reaches everybody.
+- **May one point remove a node?** No: `--remove-at 1` is refused. The nodes can't tell a burst from a
+  first round of silence, so at that threshold one burst could remove them all, against rule 5.
 - **Should a node that was deaf, or has restarted, be sent the others' scores?** It isn't. Every
   fault is put down to a sender, and every node keeps listening and scoring, even while it's removed.
   So scores that have split beyond the fault limit are not repaired.

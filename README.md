@@ -34,7 +34,8 @@ or 2 for a wrong command line.
 1. Every node broadcasts a heartbeat, and then a report of the heartbeats that it missed.
 2. Each node puts the reports in a table and votes on each column, leaving out that node's own row.
    *Faulty* or *clean* needs a majority of the votes cast, and at least two. Otherwise it's *undecided*.
-3. A faulty round adds a penalty point, and `--remove-at` points (3) remove the node.
+3. A faulty round adds a penalty point, and `--remove-at` points (3) remove the node. That has to be
+   at least 2, since a burst can cost a healthy node one.
    `--clear-after` clean rounds in a row (4) clear the whole penalty.
 4. A removed node loses its vote, but goes on sending. `--probation` clean rounds in a row (5) readmit
    it, with no penalty. An undecided round costs no point, but it restarts either run.

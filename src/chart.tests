@@ -1,6 +1,6 @@
 import ./vote { Report }
 
-const strict = Policy { remove_at: 1, clear_after: 4, probation: 5 }
+const strict = Policy { remove_at: 2, clear_after: 4, probation: 5 }
 
 test "a cell has the penalty, and then the verdict or the clean run" {
   chart = Chart(3, 20, strict)
@@ -19,12 +19,17 @@ test "columns widen for long runs and large thresholds" {
 
 test "nodes that agree share a line" {
   chart = Chart(3, 20, strict)
-  before = List.filled(3, Node(3, strict))
   var remover = Node(3, strict), keeper = Node(3, strict)
+  _ = remover.finish_round(List.filled(3, some(Report { missed: [1] })))
+  before = [remover, keeper, remover]
   removed = remover.finish_round(List.filled(3, some(Report { missed: [1] })))
   kept = keeper.finish_round(List.filled(3, some(Report { missed: [] })))
-  expect chart.round_lines(7, before, [remover, remover, remover], [removed, removed, removed])
-    == ["    7  0        out x    0        node 2 removed"]
+  expect chart.round_lines(
+    7,
+    List.filled(3, before[0]),
+    [remover, remover, remover],
+    [removed, removed, removed],
+  ) == ["    7  0        out x    0        node 2 removed"]
   expect chart.round_lines(7, before, [remover, keeper, remover], [removed, kept, removed]) == [
     "    7  0        out x    0        as seen by 1,3; node 2 removed",
     "    7  0        0        0        as seen by 2",

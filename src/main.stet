@@ -7,16 +7,16 @@ import ./chart { Chart }
 import ./cluster { Cluster, NodeCount }
 import ./faults { Burst, Fault, bus_in_round }
 import ./notation { Mistake, parse_burst, parse_fault }
-import ./score { Policy, Positive }
+import ./score { Policy, Positive, RemovalThreshold }
 
 // Simulates nodes that vote out a flaky one, and prints their scores.
 data Options {
-  nodes: NodeCount = 5,       // how many nodes share the bus, from 3 up
-  rounds: Positive = 20,      // how many rounds to run
-  remove_at: Positive = 3,    // the penalty that removes a node
-  clear_after: Positive = 4,  // clean rounds in a row that clear a penalty
-  probation: Positive = 5,    // clean rounds in a row that readmit a node
-  bursts: List<Text>,         // interference: ROUND[.SLOT][-ROUND[.SLOT]]
+  nodes: NodeCount = 5,             // how many nodes share the bus, from 3 up
+  rounds: Positive = 20,            // how many rounds to run
+  remove_at: RemovalThreshold = 3,  // the penalty that removes a node, from 2 up
+  clear_after: Positive = 4,        // clean rounds in a row that clear a penalty
+  probation: Positive = 5,          // clean rounds in a row that readmit a node
+  bursts: List<Text>,               // interference: ROUND[.SLOT][-ROUND[.SLOT]]
   // 'NODE silent' or 'NODE accuses NODES', then [from ROUND] [until ROUND] [every N] [to NODES]
   faults: List<Text>,
 }

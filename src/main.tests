@@ -73,3 +73,15 @@ test "a wrong command line exits with 2, and prints no chart" with scenarios {
     }
   })
 }
+
+test "a threshold that would let one burst remove every node is refused" with scenarios {
+  with_tool(() => {
+    refusal = run_command("--remove-at 1 --burst 2.1-2.5")
+    expect refusal.exit_code == 2 and refusal.stdout == ""
+    expect refusal.stderr.contains("at least 2")
+
+    lowest = run_command("--remove-at 2 --burst 2.1-2.5")
+    expect lowest.stdout.contains("1 x      1 x      1 x      1 x      1 x\n")
+    expect lowest.exit_code == 0 and not lowest.stdout.contains("removed")
+  })
+}

@@ -69,7 +69,7 @@ fn random_model(seed: Int) -> Model {
   var rng = random.new(seed)
   size = rng.between(3, 7)
   policy = Policy {
-    remove_at: rng.between(1, 3),
+    remove_at: rng.between(2, 4),
     clear_after: rng.between(1, 4),
     probation: rng.between(1, 5),
   }

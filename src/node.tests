@@ -1,11 +1,11 @@
-const strict = Policy { remove_at: 1, clear_after: 1, probation: 2 }
+const strict = Policy { remove_at: 2, clear_after: 1, probation: 2 }
 
 fn missing(take missed: List<NodeId>) -> Report? { Report { missed } }
 
 // One of five nodes, after nodes 0 and 1 were voted out.
 fn with_two_removed() -> Node {
   var node = Node(5, strict)
-  _ = node.finish_round(List.filled(5, missing([0, 1])))
+  for _ in 0..2 { _ = node.finish_round(List.filled(5, missing([0, 1]))) }
   node
 }
 

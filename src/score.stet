@@ -2,11 +2,15 @@
 
 pub type Positive = Int where it >= 1, "has to be at least 1"
 
+// A burst can cost a healthy node a point, so one point must never remove it.
+pub type RemovalThreshold = Int
+  where it >= 2, "has to be at least 2, or one burst could remove a healthy node"
+
 // The thresholds, which every node is given before the first round.
 pub data Policy {
-  remove_at: Positive,    // the penalty that removes a member
-  clear_after: Positive,  // how many clean rounds in a row clear a penalty
-  probation: Positive,    // how many clean rounds in a row readmit a removed node
+  remove_at: RemovalThreshold,  // the penalty that removes a member
+  clear_after: Positive,        // how many clean rounds in a row clear a penalty
+  probation: Positive,          // how many clean rounds in a row readmit a removed node
 }
 
 // What one round's vote found about one node.

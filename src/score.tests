@@ -41,9 +41,10 @@ test "probation starts again after any round that isn't clean" {
 
 test "a readmitted node starts with no penalty" { expect play("xxx....x") == :penalized(1, 0) }
 
-test "thresholds of one act at once" {
-  strict = Policy { remove_at: 1, clear_after: 1, probation: 1 }
-  expect play("x", strict) == :removed(0)
+test "the lowest thresholds forgive one fault, and act on one clean round" {
+  strict = Policy { remove_at: 2, clear_after: 1, probation: 1 }
+  expect play("x", strict) == :penalized(1, 0)
   expect play("x.", strict) == :clear
-  expect play("x.", Policy { ..strict, remove_at: 2 }) == :clear
+  expect play("xx", strict) == :removed(0)
+  expect play("xx.", strict) == :clear
 }

@@ -30,7 +30,8 @@ expect_exit 2 "$PROGRAM" --fault '9 silent'
 expect_text err 'no node 9'
 
 # A long run, and a wide one.
-expect_exit 0 "$PROGRAM" --rounds 100000 --remove-at 1 --fault '2 silent every 10'
+expect_exit 0 "$PROGRAM" --rounds 100000 --remove-at 2 \
+  --fault '2 silent every 10' --fault '2 silent from 2 every 10'
 [ "$(grep -c 'node 2 readmitted' out)" = 10000 ]
 expect_exit 0 "$PROGRAM" --nodes 200 --rounds 3 --fault '200 silent'
 expect_text out 'node 200 removed'
