@@ -2,8 +2,9 @@
 
 ## Open questions
 - **What is "the stated fault limit"?** SPEC.md states none, so this program does. A node is
-  *two-faced* in a round if its messages reach different nodes differently. A round in which nobody
-  lies or is two-faced is within the limit, however much is lost. Any other round is within it if:
+  *two-faced* in a round if its messages reach different nodes differently, and it *lies* if a
+  report of its that arrives is untrue. A round in which nobody lies or is two-faced is within the
+  limit, however much is lost. Any other round is within it if:
   - at most one node is two-faced, and
   - the *truthful* members are at least three, and at least two more than the members that lie or
     are two-faced. A truthful node does neither, and its report reaches everybody.
@@ -33,4 +34,6 @@
   undecided, however often it happens.
 - A lost report costs its sender nothing.
 - A node's `accuses` faults add up when they overlap, and a lost report carries no lie.
+- A report is judged by what it says. So an `accuses` fault is no lie in a round where it happens to be
+  true, and naming the same nodes in another order, or twice, isn't two-faced.
 - A burst or a fault that begins after the last round is accepted, and has no effect.

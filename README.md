@@ -78,8 +78,8 @@ For any number of nodes, any thresholds, and any mix of lost messages and forged
   consecutive clean verdicts.
 
 The claims are in src/cluster.stet, src/vote.stet and src/score.stet, the limit is in src/limit.stet,
-and the argument is in src/round.stet. They rest on src/bus.stet's short definitions of what a link
-delivers, and of lying, two-faced and truthful, which are only tested.
+and the argument is in src/round.stet. They rest on the definitions of what a link delivers, in
+src/bus.stet, and of lying, two-faced and truthful, in src/conduct.stet.
 
 ## What's only tested
 - That one burst, however long, costs a node at most one point. Every burst within five rounds is

@@ -10,22 +10,32 @@ pub data Link { carries_heartbeat: Bool = true, report: ReportFate = :intact }
 // One sender's links, to every node including itself.
 pub data Channel { links: List<Link> }
 
-pub fn Channel.is_two_faced(self) -> Bool { @links.any(link => link != @links[0]) }
-pub fn Channel.lies(self) -> Bool { @links.any(link => link.report is :forged(_)) }
-pub fn Channel.misleads(self) -> Bool { @lies() or @is_two_faced() }
-
-// Whether the sender's true report reaches everybody, and all of them get the same of its
-// heartbeat.
-pub fn Channel.is_truthful(self) -> Bool {
-  @links.all(link => link.report is :intact) and not @is_two_faced()
-}
-
 pub spec fn Channel.is_heard_by_all(self) -> Bool {
   every link in @links { link.carries_heartbeat }
 }
 
 pub type Bus { pub readonly channels: List<Channel> }
   claim every channel in @channels { channel.links.size == @channels.size }
+
+pub spec fn Bus.size(self) -> Int { @channels.size }
+pub spec fn Bus.has(self, id: NodeId) -> Bool { 0 <= id < @size() }
+
+pub spec fn Bus.carries_heartbeat(self, sender: NodeId, receiver: NodeId) -> Bool {
+  @has(sender) and @has(receiver) and @channels[sender].links[receiver].carries_heartbeat
+}
+
+pub spec fn Bus.carries_report(self, sender: NodeId, receiver: NodeId) -> Bool {
+  @has(sender) and @has(receiver) and @channels[sender].links[receiver].report is not :lost
+}
+
+// Whether the receiver is told that the sender missed the subject's heartbeat.
+pub spec fn Bus.says_missed(self, sender: NodeId, receiver: NodeId, subject: NodeId) -> Bool {
+  @has(sender) and @has(receiver) and match @channels[sender].links[receiver].report {
+    :intact => not @carries_heartbeat(subject, sender)
+    :lost => false
+    :forged(report) => report.missed.has(subject)
+  }
+}
 
 // A bus with no faults.
 pub fn Bus.new(node_count: Size) -> Bus {

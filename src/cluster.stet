@@ -1,5 +1,6 @@
 // All the nodes, run a round at a time over the simulated bus.
 import ./bus { Bus, delivered }
+import ./conduct { liar_count }
 import ./limit { is_within_limit, keeps_limit }
 import ./node { Node, has_voted, report_of }
 import ./round { Round, is_fair }
@@ -51,7 +52,7 @@ pub fn Cluster.run_round(edit self, bus: Bus) -> List<List<Verdict>> {
 
   // One false accuser can't hurt a node whose heartbeat reached everybody, whatever else is lost.
   // Within the fault limit, nor can several.
-  claim if @has_kept_limit or bus.channels.count(channel => channel.lies()) <= 1 {
+  claim if @has_kept_limit or liar_count(bus) <= 1 {
     every id, before in old @nodes {
       every subject, channel in bus.channels {
         if channel.is_heard_by_all() {

@@ -1,15 +1,16 @@
 // The fault limit. Only the simulator can tell whether a round keeps it, and the nodes never ask.
 import ./bus { Bus }
+import ./conduct { conduct_of, is_truthful, is_two_faced, misleads, two_faced_count }
 import ./node { is_member, quorum }
 import ./score { Score }
 import ./vote { NodeId }
 
 pub spec fn is_truthful_member(bus: Bus, scores: [Score], id: NodeId) -> Bool {
-  is_member(scores, id) and id < bus.channels.size and bus.channels[id].is_truthful()
+  is_member(scores, id) and is_truthful(bus, id)
 }
 
 pub spec fn is_misleading_member(bus: Bus, scores: [Score], id: NodeId) -> Bool {
-  is_member(scores, id) and id < bus.channels.size and bus.channels[id].misleads()
+  is_member(scores, id) and misleads(bus, id)
 }
 
 // The margin is two because a truthful node has no vote in its own column.
@@ -20,13 +21,12 @@ pub spec fn truth_prevails(bus: Bus, scores: [Score]) -> Bool {
 }
 
 pub spec fn only_loses(bus: Bus) -> Bool {
-  every channel in bus.channels { not channel.misleads() }
+  every id in 0..bus.size() { not misleads(bus, id) }
 }
 
 // The limit, for a round that begins with these scores.
 pub spec fn keeps_limit(bus: Bus, scores: [Score]) -> Bool {
-  only_loses(bus)
-    or bus.channels.count(channel => channel.is_two_faced()) <= 1 and truth_prevails(bus, scores)
+  only_loses(bus) or two_faced_count(bus) <= 1 and truth_prevails(bus, scores)
 }
 
 pub fn is_within_limit(bus: Bus, scores: [Score]) -> Bool {
@@ -34,18 +34,23 @@ pub fn is_within_limit(bus: Bus, scores: [Score]) -> Bool {
 
   claim result == keeps_limit(bus, scores)
 
-  if not bus.channels.any(channel => channel.misleads()) { return true }
-  if bus.channels.count(channel => channel.is_two_faced()) > 1 { return false }
-
-  var truthful = 0, misleading = 0
-  for sender, channel in bus.channels {
+  var has_misled = false, two_faced = 0, truthful = 0, misleading = 0
+  for sender, score in scores {
+    invariant has_misled == any id in 0..sender { misleads(bus, id) }
+    invariant two_faced == range_list(0, sender).count(id => is_two_faced(bus, id))
     invariant truthful == range_list(0, sender).count(id => is_truthful_member(bus, scores, id))
     invariant misleading == range_list(0, sender).count(id => is_misleading_member(bus, scores, id))
 
-    if not scores[sender].is_member() { continue }
-    if channel.is_truthful() { truthful += 1 }
-    if channel.misleads() { misleading += 1 }
+    conduct = conduct_of(bus, sender)
+    if conduct is :lying | :two_faced { has_misled = true }
+    if conduct is :two_faced { two_faced += 1 }
+    if not score.is_member() { continue }
+    match conduct {
+      :truthful => truthful += 1
+      :lying | :two_faced => misleading += 1
+      :unheard => {}
+    }
   }
 
-  truthful >= max(quorum, misleading + 2)
+  not has_misled or two_faced <= 1 and truthful >= max(quorum, misleading + 2)
 }

@@ -85,3 +85,11 @@ test "a threshold that would let one burst remove every node is refused" with sc
     expect lowest.exit_code == 0 and not lowest.stdout.contains("removed")
   })
 }
+
+test "a forged report that is true doesn't break the fault limit" with scenarios {
+  with_tool(() => {
+    expect run_command("--nodes 3 --fault '3 accuses nobody'") == run_command("--nodes 3")
+    expect run_command("--nodes 4 --fault '4 silent' --fault '3 accuses 4'")
+      == run_command("--nodes 4 --fault '4 silent'")
+  })
+}

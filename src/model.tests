@@ -3,6 +3,7 @@
 import random
 import ./cluster { Cluster }
 import ./faults { Burst, BusTime, Fault, bus_in_round }
+import ./limit { is_within_limit }
 import ./score { Policy, Verdict }
 
 data Model { size: Size, policy: Policy, bursts: List<Burst>, faults: List<Fault> }
@@ -59,6 +60,38 @@ fn Model.verdicts(self, round: Int, receiver: Int, histories: [List<Verdict>]) -
   })
 }
 
+// What a receiver gets from a sender. The report, if it arrives, has an answer for every node.
+data Messages { has_heartbeat: Bool, missed: List<Bool>? }
+
+fn Model.messages(self, round: Int, sender: Int, receiver: Int) -> Messages {
+  missed = List.filled_by(@size, subject => @says_missed(round, sender, receiver, subject))
+  Messages {
+    has_heartbeat: not @is_lost(round, sender + 1, receiver),
+    missed: if @is_lost(round, @size + sender + 1, receiver) { none } else { missed },
+  }
+}
+
+// The fault limit as NOTES.md words it, for a round that begins with these histories.
+fn Model.keeps_limit(self, round: Int, histories: [List<Verdict>]) -> Bool {
+  var two_faced = List<Int>(), misleading = List<Int>(), truthful = List<Int>()
+  for sender in 0..@size {
+    truth = List.filled_by(@size, subject => @is_lost(round, subject + 1, sender))
+    faces = List.filled_by(@size, receiver => @messages(round, sender, receiver))
+    is_two_faced = Set.of(faces).size > 1
+    if is_two_faced { two_faced.push(sender) }
+    if is_two_faced or faces.any(face => face.missed is some(told) and told != truth) {
+      misleading.push(sender)
+    } else if faces.all(face => face.missed is not none) {
+      truthful.push(sender)
+    }
+  }
+
+  if misleading.is_empty() { return true }
+  truthful.retain(id => @penalty(histories[id]) < @policy.remove_at)
+  misleading.retain(id => @penalty(histories[id]) < @policy.remove_at)
+  two_faced.size <= 1 and truthful.size >= 3 and truthful.size - misleading.size >= 2
+}
+
 const rounds = 30
 
 fn some_nodes(edit rng: random.Rng, size: Size) -> List<Int> {
@@ -97,12 +130,15 @@ fn random_model(seed: Int) -> Model {
   Model { size, policy, bursts, faults }
 }
 
-test "every node's verdicts and scores match the model's" (seed: Int) {
+test "the fault limit, and every node's verdicts and scores, match the model's" (seed: Int) {
   model = random_model(seed)
   var cluster = Cluster(model.size, model.policy)
   var histories = List.filled(model.size, List.filled(model.size, List<Verdict>()))
   for round in 1..=rounds {
-    verdicts = cluster.run_round(bus_in_round(round, model.size, model.bursts, model.faults))
+    bus = bus_in_round(round, model.size, model.bursts, model.faults)
+    expect is_within_limit(bus, cluster.nodes[0].scores) == model.keeps_limit(round, histories[0])
+
+    verdicts = cluster.run_round(bus)
     for id, node in cluster.nodes {
       expect verdicts[id] == model.verdicts(round, id, histories[id])
       for subject, score in node.scores {

@@ -1,5 +1,8 @@
 // Why a round's vote comes out right. This module is all proof, and none of it runs.
 import ./bus { Bus, Channel, Link, delivered }
+import ./conduct {
+  get_the_same, is_truthful, is_two_faced, liar_count, lies, lies_to, two_faced_count,
+}
 import ./limit { is_misleading_member, is_truthful_member, keeps_limit, only_loses, truth_prevails }
 import ./node { Node, counted, members_rows }
 import ./score { Score, Verdict }
@@ -63,18 +66,18 @@ proof fn Round.verdicts_agree(self, a: NodeId, b: NodeId, subject: NodeId) {
   claim @verdict(a, subject) == @verdict(b, subject)
 
   if only_loses(@bus) {
-    // Everybody has the same table.
-    prove @received(a) == @received(b)
-  } else if @bus.channels[subject].is_two_faced() {
+    // The same reports reach everybody, so everybody counts the same rows.
+    @same_rows_count(a, b)
+    @same_rows_same_verdict(a, b, subject)
+  } else if is_two_faced(@bus, subject) {
     // The tables differ only in the subject's own row, which is left out.
     @only_members_count(a)
     @only_members_count(b)
-    prove every id in 0..@size() { id == subject or not @bus.channels[id].is_two_faced() } by {
+    prove every id in 0..@size() { id == subject or not is_two_faced(@bus, id) } by {
       one_is_two_faced(@bus, id, subject)
     }
 
-    prove every id in 0..@size() { id == subject or @table(a)[id] == @table(b)[id] }
-    same_rows_same_verdict(@table(a), @table(b), subject)
+    @same_rows_same_verdict(a, b, subject)
   } else {
     is_heard = @bus.channels[subject].links[0].carries_heartbeat
     @truthful_members_decide(a, subject, is_heard)
@@ -82,17 +85,56 @@ proof fn Round.verdicts_agree(self, a: NodeId, b: NodeId, subject: NodeId) {
   }
 }
 
-proof fn same_rows_same_verdict(a: Table, b: Table, subject: NodeId) {
-  require a.size == b.size, every voter in 0..a.size { voter == subject or a[voter] == b[voter] }
+proof fn Round.same_rows_count(self, a: NodeId, b: NodeId) {
+  require @is_valid(), @has(a), @has(b), only_loses(@bus)
 
-  claim majority(a, subject) == majority(b, subject)
+  claim every id in 0..@size() { has_row(@table(a), id) == has_row(@table(b), id) }
+
+  prove every id in 0..@size() { @bus.carries_report(id, a) == @bus.carries_report(id, b) }
+
+  rows = members_rows(@scores, @received(a))
+  count_by_id(rows, row => row is not none, id => has_row(rows, id))
+  count_by_id(members_rows(@scores, @received(b)), row => row is not none, id => has_row(rows, id))
+}
+
+proof fn Round.same_rows_same_verdict(self, a: NodeId, b: NodeId, subject: NodeId) {
+  require @is_valid(), @has(a), @has(b), @has(subject)
+  require every id in 0..@size() {
+    id == subject or not is_two_faced(@bus, id) and has_row(@table(a), id) == has_row(@table(b), id)
+  }
+
+  claim @verdict(a, subject) == @verdict(b, subject)
+
+  prove every id in 0..@size() {
+    casts(@table(a), id, subject, :missed) == casts(@table(b), id, subject, :missed)
+      and casts(@table(a), id, subject, :heard) == casts(@table(b), id, subject, :heard)
+  } by {
+    @row_says(a, id, subject)
+    @row_says(b, id, subject)
+  }
+}
+
+// A row that counts says what the bus carried.
+proof fn Round.row_says(self, receiver: NodeId, voter: NodeId, subject: NodeId) {
+  require @is_valid(), @has(receiver), @has(voter), @has(subject)
+
+  claim if @table(receiver)[voter] is some(report) {
+    @bus.carries_report(voter, receiver)
+      and report.missed.has(subject) == @bus.says_missed(voter, receiver, subject)
+  }
 }
 
 proof fn one_is_two_faced(bus: Bus, a: NodeId, b: NodeId) {
-  require 0 <= a < bus.channels.size, 0 <= b < bus.channels.size
-  require bus.channels.count(channel => channel.is_two_faced()) <= 1
+  require bus.has(a), bus.has(b), two_faced_count(bus) <= 1
 
-  claim if bus.channels[a].is_two_faced() and bus.channels[b].is_two_faced() { a == b }
+  claim if is_two_faced(bus, a) and is_two_faced(bus, b) { a == b }
+
+  count_differs_at(
+    range_list(0, bus.size()),
+    a,
+    id => is_two_faced(bus, id),
+    id => id != a and is_two_faced(bus, id),
+  )
 }
 
 // Three members' reports reach everybody, so nobody turns to the removed nodes.
@@ -115,9 +157,9 @@ proof fn Round.only_members_count(self, receiver: NodeId) {
 pub spec fn is_fair(verdict: Verdict, bus: Bus, subject: NodeId, is_within_limit: Bool) -> Bool {
   every is_heard: Bool {
     if is_unanimous(bus, subject, is_heard) {
-      if is_within_limit and bus.channels.count(channel => channel.is_truthful()) >= 3 {
+      if is_within_limit and range_list(0, bus.size()).count(id => is_truthful(bus, id)) >= 3 {
         verdict == deserved(is_heard)
-      } else if is_within_limit or bus.channels.count(channel => channel.lies()) <= 1 {
+      } else if is_within_limit or liar_count(bus) <= 1 {
         verdict != deserved(not is_heard)
       }
     }
@@ -196,11 +238,10 @@ proof fn Round.truthful_members_decide(self, receiver: NodeId, subject: NodeId, 
 proof fn Round.only_liars_vote_wrong(self, receiver: NodeId, subject: NodeId, is_heard: Bool) {
   require @is_valid(), @has(receiver), is_unanimous(@bus, subject, is_heard)
 
-  claim votes(@table(receiver), subject, true_vote(not is_heard))
-    <= @bus.channels.count(channel => channel.lies())
+  claim votes(@table(receiver), subject, true_vote(not is_heard)) <= liar_count(@bus)
 
   prove every id in 0..@size() {
-    if casts(@table(receiver), id, subject, true_vote(not is_heard)) { @bus.channels[id].lies() }
+    if casts(@table(receiver), id, subject, true_vote(not is_heard)) { lies(@bus, id) }
   }
 }
 
@@ -209,7 +250,7 @@ proof fn Round.losses_do_not_mislead(self, receiver: NodeId, subject: NodeId, is
   require @is_valid(), @has(receiver), is_unanimous(@bus, subject, is_heard), only_loses(@bus)
 
   claim @verdict(receiver, subject) != deserved(not is_heard)
-  claim if @bus.channels.count(channel => channel.is_truthful()) >= 3 {
+  claim if range_list(0, @size()).count(id => is_truthful(@bus, id)) >= 3 {
     @verdict(receiver, subject) == deserved(is_heard)
   }
 
@@ -217,7 +258,9 @@ proof fn Round.losses_do_not_mislead(self, receiver: NodeId, subject: NodeId, is
   table = @table(receiver)
   prove every id in 0..@size() { not casts(table, id, subject, true_vote(not is_heard)) }
   prove votes(table, subject, true_vote(not is_heard)) == 0
-  count_by_id(@bus.channels, channel => channel.is_truthful(), id => has_row(received, id))
+  prove range_list(0, @size()).count(id => is_truthful(@bus, id))
+    <= range_list(0, @size()).count(id => has_row(received, id))
+  count_by_id(received, row => row is not none, id => has_row(received, id))
   count_by_id(table, row => row is not none, id => has_row(table, id))
   count_all_but_one(
     @size(),
