@@ -1,5 +1,7 @@
 // These tests run the real main on a simulated machine.
 import server/scenarios { CommandResult, run_command }
+import ./model { random_model }
+import ./transcript { command_line, expected_result }
 
 fn with_tool(scene: fn()) { scenarios.run(main, autostart: false, scene) }
 
@@ -91,5 +93,41 @@ test "a forged report that is true doesn't break the fault limit" with scenarios
     expect run_command("--nodes 3 --fault '3 accuses nobody'") == run_command("--nodes 3")
     expect run_command("--nodes 4 --fault '4 silent' --fault '3 accuses 4'")
       == run_command("--nodes 4 --fault '4 silent'")
+  })
+}
+
+test "the whole output and the exit code match the model's" (seed: Int) with scenarios {
+  model = random_model(seed)
+  with_tool(() => {
+    expect run_command(command_line(model)) == expected_result(model)
+  })
+}
+
+// Fixed seeds, so that a quick run of the tests reaches all that a user can be shown.
+test "runs that match the model show every event and every ending" with scenarios {
+  var output = ""
+  with_tool(
+    () => for seed in 0..40 {
+      model = random_model(seed)
+      result = run_command(command_line(model))
+      expect result == expected_result(model)
+      output += result.stdout
+    }
+  )
+
+  for sign in ["removed", "readmitted", "cleared", "as seen by", "out ?", "out 1/", "2 1/"] {
+    expect output.contains(sign)
+  }
+
+  expect output.contains("within the fault limit.\nAll nodes held identical")
+  expect output.contains("first differed")
+  expect output.count("first exceeded") > output.count("first differed")
+}
+
+test "the defaults are those in README.md" with scenarios {
+  fault = "--fault '5 silent until 8'"
+  defaults = "--nodes 5 --rounds 20 --remove-at 3 --clear-after 4 --probation 5"
+  with_tool(() => {
+    expect run_command("{fault} --burst 9.1") == run_command("{fault} --burst 9.1 {defaults}")
   })
 }

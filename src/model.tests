@@ -6,7 +6,7 @@ import ./faults { Burst, BusTime, Fault, bus_in_round }
 import ./limit { is_within_limit }
 import ./score { Policy, Verdict }
 
-data Model { size: Size, policy: Policy, bursts: List<Burst>, faults: List<Fault> }
+pub data Model { size: Size, rounds: Int, policy: Policy, bursts: List<Burst>, faults: List<Fault> }
 
 fn Model.faults_on(self, round: Int, sender: Int, receiver: Int) -> List<Fault> {
   @faults.filter(fault => {
@@ -35,7 +35,7 @@ fn Model.says_missed(self, round: Int, voter: Int, receiver: Int, subject: Int) 
 }
 
 // The penalty after these verdicts. From `remove_at` up, the node is out.
-fn Model.penalty(self, history: [Verdict]) -> Int {
+pub fn Model.penalty(self, history: [Verdict]) -> Int {
   var penalty = 0
   for at, verdict in history {
     if verdict is :faulty { penalty += 1 }
@@ -46,7 +46,12 @@ fn Model.penalty(self, history: [Verdict]) -> Int {
   penalty
 }
 
-fn Model.verdicts(self, round: Int, receiver: Int, histories: [List<Verdict>]) -> List<Verdict> {
+pub fn Model.verdicts(
+  self,
+  round: Int,
+  receiver: Int,
+  histories: [List<Verdict>],
+) -> List<Verdict> {
   ids = List.filled_by(@size, id => id)
   arrived = ids.filter(id => not @is_lost(round, @size + id + 1, receiver))
   members = arrived.filter(id => @penalty(histories[id]) < @policy.remove_at)
@@ -72,7 +77,7 @@ fn Model.messages(self, round: Int, sender: Int, receiver: Int) -> Messages {
 }
 
 // The fault limit as NOTES.md words it, for a round that begins with these histories.
-fn Model.keeps_limit(self, round: Int, histories: [List<Verdict>]) -> Bool {
+pub fn Model.keeps_limit(self, round: Int, histories: [List<Verdict>]) -> Bool {
   var two_faced = List<Int>(), misleading = List<Int>(), truthful = List<Int>()
   for sender in 0..@size {
     truth = List.filled_by(@size, subject => @is_lost(round, subject + 1, sender))
@@ -92,49 +97,52 @@ fn Model.keeps_limit(self, round: Int, histories: [List<Verdict>]) -> Bool {
   two_faced.size <= 1 and truthful.size >= 3 and truthful.size - misleading.size >= 2
 }
 
-const rounds = 30
-
 fn some_nodes(edit rng: random.Rng, size: Size) -> List<Int> {
   List.filled_by(rng.below(size), _ => rng.below(size))
 }
 
-fn random_model(seed: Int) -> Model {
+// A burst that begins in this round. Either end may be any slot, or a whole round.
+fn random_burst(edit rng: random.Rng, size: Size, round: Int) -> Burst {
+  first_slot = rng.between(1, 2 * size)
+  last_round = round + rng.below(3)
+  last_slot = rng.between(if last_round == round { first_slot } else { 1 }, 2 * size)
+  Burst {
+    first: BusTime { round, slot: if rng.chance(0.1) { none } else { first_slot } },
+    last: BusTime { round: last_round, slot: if rng.chance(0.1) { none } else { last_slot } },
+  }
+}
+
+pub fn random_model(seed: Int) -> Model {
   var rng = random.new(seed)
   size = rng.between(3, 7)
+  rounds = 30
   policy = Policy {
     remove_at: rng.between(2, 4),
     clear_after: rng.between(1, 4),
     probation: rng.between(1, 5),
   }
 
-  bursts = List.filled_by(rng.below(4), _ => {
-    first = BusTime { round: rng.between(1, rounds), slot: rng.between(1, size) }
-    Burst {
-      first,
-      last: BusTime { round: first.round + rng.below(3), slot: rng.between(size, 2 * size) },
-    }
-  })
-
+  bursts = List.filled_by(rng.below(4), _ => random_burst(edit rng, size, rng.between(1, rounds)))
   faults = List.filled_by(rng.below(7), _ => {
     first_round = rng.between(1, rounds)
     Fault {
       node: rng.below(size),
       symptom: if rng.chance(0.6) { :silent } else { :accuses(some_nodes(edit rng, size)) },
       first_round,
-      last_round: first_round + rng.below(15),
+      last_round: if rng.chance(0.1) { none } else { first_round + rng.below(15) },
       period: rng.between(1, 2),
       receivers: if rng.chance(0.5) { none } else { some_nodes(edit rng, size) },
     }
   })
 
-  Model { size, policy, bursts, faults }
+  Model { size, rounds, policy, bursts, faults }
 }
 
 test "the fault limit, and every node's verdicts and scores, match the model's" (seed: Int) {
   model = random_model(seed)
   var cluster = Cluster(model.size, model.policy)
   var histories = List.filled(model.size, List.filled(model.size, List<Verdict>()))
-  for round in 1..=rounds {
+  for round in 1..=model.rounds {
     bus = bus_in_round(round, model.size, model.bursts, model.faults)
     expect is_within_limit(bus, cluster.nodes[0].scores) == model.keeps_limit(round, histories[0])
 
