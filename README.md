@@ -68,10 +68,10 @@ For any number of nodes, any thresholds, and any mix of lost messages and forged
 - While every round keeps the fault limit, all nodes hold identical scores after each one. So they
   remove and readmit a unit in the same round.
 - A node whose heartbeat reached everybody is neither penalized nor removed in that round, if at most
-  one node lies, whatever is lost. While the limit is kept, that holds with several liars too.
+  one node lies, whatever is lost. In a round that keeps the limit, that holds with several liars too.
 - On the same terms, a node whose heartbeat reached nobody is never voted clean.
-- While the limit is kept and three truthful nodes are heard, the first is voted clean, and the second
-  faulty.
+- In a round that keeps the limit, with two other nodes truthful, the first is voted clean, and the
+  second faulty.
 - What a node says of itself never changes a table's verdict on it.
 - Each faulty verdict costs a member one point, and it's removed exactly at the threshold.
 - A node is readmitted, or has its penalty cleared, exactly when it completes the full run of

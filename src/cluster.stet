@@ -1,7 +1,6 @@
 // All the nodes, run a round at a time over the simulated bus.
 import ./bus { Bus, delivered }
-import ./conduct { liar_count }
-import ./limit { is_within_limit, keeps_limit }
+import ./limit { has_few_liars, is_within_limit, keeps_limit }
 import ./node { Node, has_voted, report_of }
 import ./round { Round, is_fair }
 import ./score { Policy, Score, Verdict }
@@ -45,19 +44,17 @@ pub fn Cluster.run_round(edit self, bus: Bus) -> List<List<Verdict>> {
   claim result.size == @nodes.size and every verdicts in result { verdicts.size == @nodes.size }
   claim every id, before in old @nodes {
     @nodes[id].policy == before.policy and every subject, verdict in result[id] {
-      is_fair(verdict, bus, subject, @has_kept_limit)
+      is_fair(verdict, bus, before.scores, subject)
         and @nodes[id].scores[subject] == before.scores[subject].after(verdict, before.policy)
     }
   }
 
   // One false accuser can't hurt a node whose heartbeat reached everybody, whatever else is lost.
   // Within the fault limit, nor can several.
-  claim if @has_kept_limit or liar_count(bus) <= 1 {
-    every id, before in old @nodes {
-      every subject, channel in bus.channels {
-        if channel.is_heard_by_all() {
-          is_unharmed(before.scores[subject], @nodes[id].scores[subject])
-        }
+  claim every id, before in old @nodes {
+    every subject, channel in bus.channels {
+      if has_few_liars(bus, before.scores) and channel.is_heard_by_all() {
+        is_unharmed(before.scores[subject], @nodes[id].scores[subject])
       }
     }
   }
@@ -66,8 +63,22 @@ pub fn Cluster.run_round(edit self, bus: Bus) -> List<List<Verdict>> {
   sent = List.filled_by(@nodes.size, id => report_of(bus.heartbeats_at(id)))
   spec round = Round { bus, sent, scores: @nodes[0].scores }
   proof round.all_verdicts_agree()
-  proof round.all_verdicts_are_fair(@nodes, has_kept_limit)
+  proof round.all_verdicts_are_fair(@nodes)
   verdicts = finish_round(edit @nodes, bus, sent)
+
+  // Equal scores and equal verdicts give equal scores. Without these steps the search is slow.
+  prove every id in 0..sent.size {
+    every subject in 0..sent.size {
+      if has_kept_limit { verdicts[id][subject] == round.verdict(0, subject) }
+    }
+  }
+
+  prove every id in 0..sent.size {
+    every subject in 0..sent.size {
+      if has_kept_limit { @nodes[id].scores[subject] == @nodes[0].scores[subject] }
+    }
+  }
+
   @has_kept_limit = has_kept_limit
   verdicts
 }

@@ -1,6 +1,6 @@
 // The fault limit. Only the simulator can tell whether a round keeps it, and the nodes never ask.
 import ./bus { Bus }
-import ./conduct { conduct_of, is_truthful, is_two_faced, misleads, two_faced_count }
+import ./conduct { conduct_of, is_truthful, is_two_faced, liar_count, misleads, two_faced_count }
 import ./node { is_member, quorum }
 import ./score { Score }
 import ./vote { NodeId }
@@ -27,6 +27,22 @@ pub spec fn only_loses(bus: Bus) -> Bool {
 // The limit, for a round that begins with these scores.
 pub spec fn keeps_limit(bus: Bus, scores: [Score]) -> Bool {
   only_loses(bus) or two_faced_count(bus) <= 1 and truth_prevails(bus, scores)
+}
+
+// Whether lies are too few to carry a vote. One liar never is enough, even beyond the limit.
+pub spec fn has_few_liars(bus: Bus, scores: [Score]) -> Bool {
+  liar_count(bus) <= 1 or keeps_limit(bus, scores)
+}
+
+pub spec fn is_witness(bus: Bus, id: NodeId, subject: NodeId) -> Bool {
+  id != subject and is_truthful(bus, id)
+}
+
+// Whether enough nodes are left to witness what the subject does: two others that are truthful, in
+// a round that keeps the limit.
+pub spec fn is_witnessed(bus: Bus, scores: [Score], subject: NodeId) -> Bool {
+  keeps_limit(bus, scores)
+    and range_list(0, bus.size()).count(id => is_witness(bus, id, subject)) >= 2
 }
 
 pub fn is_within_limit(bus: Bus, scores: [Score]) -> Bool {

@@ -3,7 +3,10 @@ import ./bus { Bus, Channel, Link, delivered }
 import ./conduct {
   get_the_same, is_truthful, is_two_faced, liar_count, lies, lies_to, two_faced_count,
 }
-import ./limit { is_misleading_member, is_truthful_member, keeps_limit, only_loses, truth_prevails }
+import ./limit {
+  has_few_liars, is_witness, is_witnessed, is_misleading_member, is_truthful_member, keeps_limit,
+  only_loses, truth_prevails,
+}
 import ./node { Node, counted, members_rows }
 import ./score { Score, Verdict }
 import ./vote { NodeId, Report, Table, Vote, casts, majority, votes }
@@ -152,14 +155,14 @@ proof fn Round.only_members_count(self, receiver: NodeId) {
     <= range_list(0, @size()).count(id => has_row(rows, id))
 }
 
-// What a verdict has to be on a node whose heartbeat reached everybody, or nobody. It's never wrong
-// within the fault limit, or with only one liar. Within the limit, three truthful nodes decide it.
-pub spec fn is_fair(verdict: Verdict, bus: Bus, subject: NodeId, is_within_limit: Bool) -> Bool {
+// What a verdict has to be on a node whose heartbeat reached everybody, or nobody, for a voter that
+// began the round with these scores. It's never wrong while liars are few, and witnesses decide it.
+pub spec fn is_fair(verdict: Verdict, bus: Bus, scores: [Score], subject: NodeId) -> Bool {
   every is_heard: Bool {
     if is_unanimous(bus, subject, is_heard) {
-      if is_within_limit and range_list(0, bus.size()).count(id => is_truthful(bus, id)) >= 3 {
+      if is_witnessed(bus, scores, subject) {
         verdict == deserved(is_heard)
-      } else if is_within_limit or liar_count(bus) <= 1 {
+      } else if has_few_liars(bus, scores) {
         verdict != deserved(not is_heard)
       }
     }
@@ -181,34 +184,31 @@ spec fn true_vote(is_heard: Bool) -> Vote {
 }
 
 // Beyond the fault limit, each node may begin the round with scores of its own.
-pub proof fn Round.all_verdicts_are_fair(self, nodes: [Node], is_within_limit: Bool) {
+pub proof fn Round.all_verdicts_are_fair(self, nodes: [Node]) {
   require @is_valid(), nodes.size == @size()
-  require if is_within_limit {
-    keeps_limit(@bus, @scores) and every node in nodes { node.scores == @scores }
-  }
 
   claim every id, node in nodes {
     every subject in 0..@size() {
-      is_fair(@seen_by(node).verdict(id, subject), @bus, subject, is_within_limit)
+      is_fair(@seen_by(node).verdict(id, subject), @bus, node.scores, subject)
     }
   } by {
-    @seen_by(node).verdict_is_fair(id, subject, is_within_limit)
+    @seen_by(node).verdict_is_fair(id, subject)
   }
 }
 
 spec fn Round.seen_by(self, node: Node) -> Round { Round { ..self, scores: node.scores } }
 
-proof fn Round.verdict_is_fair(self, receiver: NodeId, subject: NodeId, is_within_limit: Bool) {
-  require @is_valid(), @has(receiver), not is_within_limit or keeps_limit(@bus, @scores)
+proof fn Round.verdict_is_fair(self, receiver: NodeId, subject: NodeId) {
+  require @is_valid(), @has(receiver)
 
-  claim is_fair(@verdict(receiver, subject), @bus, subject, is_within_limit)
+  claim is_fair(@verdict(receiver, subject), @bus, @scores, subject)
 
   is_heard = is_unanimous(@bus, subject, true)
   if is_unanimous(@bus, subject, is_heard) {
     prove @bus.channels[subject].links[0].carries_heartbeat == is_heard
-    if is_within_limit and truth_prevails(@bus, @scores) {
+    if truth_prevails(@bus, @scores) {
       @truthful_members_decide(receiver, subject, is_heard)
-    } else if is_within_limit {
+    } else if only_loses(@bus) {
       @losses_do_not_mislead(receiver, subject, is_heard)
     } else {
       @only_liars_vote_wrong(receiver, subject, is_heard)
@@ -245,29 +245,37 @@ proof fn Round.only_liars_vote_wrong(self, receiver: NodeId, subject: NodeId, is
   }
 }
 
-// Every row that arrives is true, and three rows give each column its two witnesses.
+// Every row that arrives is true. Either three members' rows count, or all the witnesses' do.
 proof fn Round.losses_do_not_mislead(self, receiver: NodeId, subject: NodeId, is_heard: Bool) {
   require @is_valid(), @has(receiver), is_unanimous(@bus, subject, is_heard), only_loses(@bus)
 
   claim @verdict(receiver, subject) != deserved(not is_heard)
-  claim if range_list(0, @size()).count(id => is_truthful(@bus, id)) >= 3 {
+  claim if is_witnessed(@bus, @scores, subject) {
     @verdict(receiver, subject) == deserved(is_heard)
   }
 
-  received = @received(receiver)
   table = @table(receiver)
-  prove every id in 0..@size() { not casts(table, id, subject, true_vote(not is_heard)) }
+  prove every id in 0..@size() { not casts(table, id, subject, true_vote(not is_heard)) } by {
+    @row_says(receiver, id, subject)
+  }
+
   prove votes(table, subject, true_vote(not is_heard)) == 0
-  prove range_list(0, @size()).count(id => is_truthful(@bus, id))
-    <= range_list(0, @size()).count(id => has_row(received, id))
-  count_by_id(received, row => row is not none, id => has_row(received, id))
-  count_by_id(table, row => row is not none, id => has_row(table, id))
-  count_all_but_one(
-    @size(),
-    subject,
-    id => has_row(table, id),
-    id => casts(table, id, subject, true_vote(is_heard)),
-  )
+  if table == @received(receiver) {
+    prove every id in 0..@size() {
+      if is_witness(@bus, id, subject) { casts(table, id, subject, true_vote(is_heard)) }
+    }
+
+    prove range_list(0, @size()).count(id => is_witness(@bus, id, subject))
+      <= votes(table, subject, true_vote(is_heard))
+  } else {
+    count_by_id(table, row => row is not none, id => has_row(table, id))
+    count_all_but_one(
+      @size(),
+      subject,
+      id => has_row(table, id),
+      id => casts(table, id, subject, true_vote(is_heard)),
+    )
+  }
 }
 
 spec fn has_row(table: Table, id: NodeId) -> Bool { 0 <= id < table.size and table[id] is not none }
