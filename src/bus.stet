@@ -14,6 +14,10 @@ pub spec fn Channel.is_heard_by_all(self) -> Bool {
   every link in @links { link.carries_heartbeat }
 }
 
+pub spec fn Channel.is_heard_by_none(self) -> Bool {
+  every link in @links { not link.carries_heartbeat }
+}
+
 pub type Bus { pub readonly channels: List<Channel> }
   claim every channel in @channels { channel.links.size == @channels.size }
 

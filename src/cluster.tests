@@ -35,6 +35,32 @@ test "every node removes a silent one in the same round, and readmits it in the 
   }
 }
 
+test "two witnesses remove a silent node at the threshold, and it stays out" {
+  node_count = each(3..7)
+  remove_at = each(2..6)
+  var cluster = Cluster(node_count, Policy { ..usual, remove_at }), bus = Bus(node_count)
+  everybody = List.filled_by(node_count, id => id)
+  for sender in 2..node_count { silence(edit bus, sender, everybody) }
+  for round in 1..=10 {
+    _ = cluster.run_round(bus)
+    expect cluster.nodes.all(node => node.scores[2].is_member() == (round < remove_at))
+  }
+
+  expect cluster.has_kept_limit
+}
+
+test "rounds without witnesses delay a silent node's removal, and don't undo its points" {
+  var cluster = Cluster(3, usual), broken = Bus(3)
+  silence(edit broken, 2, [0, 1, 2])
+  var unwitnessed = copy broken
+  silence(edit unwitnessed, 1, [0, 1, 2])
+  _ = cluster.run_round(broken)
+  for _ in 0..10 { _ = cluster.run_round(unwitnessed) }
+  expect cluster.all_hold([:clear, :clear, :penalized(1, 0)])
+  _ = cluster.run_round(broken)
+  expect cluster.all_hold([:clear, :clear, :removed(0)])
+}
+
 test "four nodes agree, whomever a two-faced one reaches and lies to" {
   var cluster = Cluster(4, usual), bus = Bus(4), misses = 0
   for receiver in 0..3 {
