@@ -7,6 +7,10 @@ pub type ReportFate = intact | lost | forged(Report)
 // What becomes of one sender's two messages on their way to one receiver.
 pub data Link { carries_heartbeat: Bool = true, report: ReportFate = :intact }
 
+pub spec fn Link.is_forged_to_name(self, subject: NodeId) -> Bool {
+  @report is :forged(lie) and lie.missed.has(subject)
+}
+
 // One sender's links, to every node including itself.
 pub data Channel { links: List<Link> }
 
@@ -23,6 +27,12 @@ pub type Bus { pub readonly channels: List<Channel> }
 
 pub spec fn Bus.size(self) -> Int { @channels.size }
 pub spec fn Bus.has(self, id: NodeId) -> Bool { 0 <= id < @size() }
+
+pub spec fn Bus.link(self, sender: NodeId, receiver: NodeId) -> Link {
+  require @has(sender), @has(receiver)
+
+  @channels[sender].links[receiver]
+}
 
 pub spec fn Bus.carries_heartbeat(self, sender: NodeId, receiver: NodeId) -> Bool {
   @has(sender) and @has(receiver) and @channels[sender].links[receiver].carries_heartbeat
