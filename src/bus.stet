@@ -42,6 +42,12 @@ pub spec fn Bus.carries_report(self, sender: NodeId, receiver: NodeId) -> Bool {
   @has(sender) and @has(receiver) and @channels[sender].links[receiver].report is not :lost
 }
 
+pub spec fn Bus.loses_every_report(self) -> Bool {
+  every sender in 0..@size() {
+    every receiver in 0..@size() { not @carries_report(sender, receiver) }
+  }
+}
+
 // Whether the receiver is told that the sender missed the subject's heartbeat.
 pub spec fn Bus.says_missed(self, sender: NodeId, receiver: NodeId, subject: NodeId) -> Bool {
   @has(sender) and @has(receiver) and match @channels[sender].links[receiver].report {

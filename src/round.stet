@@ -157,7 +157,9 @@ proof fn Round.only_members_count(self, receiver: NodeId) {
 
 // What a verdict has to be on a node whose heartbeat reached everybody, or nobody, for a voter that
 // began the round with these scores. It's never wrong while liars are few, and witnesses decide it.
+// With no reports, there's no verdict on anybody.
 pub spec fn is_fair(verdict: Verdict, bus: Bus, scores: [Score], subject: NodeId) -> Bool {
+  if bus.loses_every_report() and verdict != :undecided { return false }
   every is_heard: Bool {
     if is_unanimous(bus, subject, is_heard) {
       if is_witnessed(bus, scores, subject) {
@@ -203,6 +205,7 @@ proof fn Round.verdict_is_fair(self, receiver: NodeId, subject: NodeId) {
 
   claim is_fair(@verdict(receiver, subject), @bus, @scores, subject)
 
+  if @bus.loses_every_report() { @no_reports_decide_nothing(receiver, subject) }
   is_heard = is_unanimous(@bus, subject, true)
   if is_unanimous(@bus, subject, is_heard) {
     prove @bus.channels[subject].links[0].carries_heartbeat == is_heard
@@ -213,6 +216,16 @@ proof fn Round.verdict_is_fair(self, receiver: NodeId, subject: NodeId) {
     } else {
       @only_liars_vote_wrong(receiver, subject, is_heard)
     }
+  }
+}
+
+proof fn Round.no_reports_decide_nothing(self, receiver: NodeId, subject: NodeId) {
+  require @is_valid(), @has(receiver), @bus.loses_every_report()
+
+  claim @verdict(receiver, subject) == :undecided
+
+  prove every id in 0..@size() {
+    not @bus.carries_report(id, receiver) and not has_row(@table(receiver), id)
   }
 }
 

@@ -5,7 +5,11 @@
 // every node, even if the nodes' scores have split.
 import ./bus { Bus }
 import ./cluster { Cluster }
+import ./conduct { liar_count, lies }
+import ./faults { Burst, Fault, bus_in_round, has_injected }
 import ./limit { has_few_liars, is_witnessed }
+import ./node { Node }
+import ./score { Positive }
 import ./vote { NodeId }
 
 // A silent node is out after `remove_at` rounds with witnesses, whether or not they're in a row.
@@ -45,4 +49,117 @@ pub fn a_silent_node_is_removed(
       not cluster.nodes[voter].scores[subject].is_member()
     }
   )
+}
+
+spec fn is_silent(faults: [Fault], round: Int, node: NodeId) -> Bool {
+  any fault in faults {
+    fault.node == node and fault.symptom is :silent and fault.is_active(round)
+  }
+}
+
+spec fn bursts_ending_in(bursts: [Burst], first_round: Int, end: Int) -> Int {
+  bursts.count(burst => first_round <= burst.last.round < end)
+}
+
+// In rounds `first_round..end`, a member that isn't silent gains at most a point for each burst
+// that ends in them, however long the bursts are, and whatever faults the other nodes have.
+pub fn a_burst_costs_at_most_one_point(
+  edit cluster: Cluster,
+  first_round: Positive,
+  end: Int,
+  bursts: [Burst],
+  faults: [Fault],
+  voter: NodeId,
+  subject: NodeId,
+) -> ProofOnly<Bool> {
+  require 0 <= voter < cluster.nodes.size, 0 <= subject < cluster.nodes.size, first_round <= end
+
+  claim result
+
+  spec start = cluster.nodes[voter]
+  spec var is_covered = start.scores[subject].is_member()
+  for round in first_round..end {
+    invariant cluster.nodes.size == start.scores.size, cluster.nodes[voter].policy == start.policy
+    invariant if is_covered {
+      has_gained_at_most(
+        start,
+        cluster.nodes[voter],
+        subject,
+        bursts_ending_in(bursts, first_round, round),
+      )
+    }
+
+    bus = bus_in_round(round, cluster.nodes.size, bursts, faults)
+    spec is_covered = is_covered
+      and not is_silent(faults, round, subject)
+      and has_few_liars(bus, cluster.nodes[voter].scores)
+    proof a_burst_only_shows_as_it_ends(bus, round, bursts, faults, subject)
+    proof count_one_more_round(bursts, first_round, round)
+    _ = cluster.run_round(bus)
+  }
+
+  spec burst_count = bursts_ending_in(bursts, first_round, end)
+  spec now = cluster.nodes[voter]
+  proof_only(
+    if is_covered {
+      has_gained_at_most(start, now, subject, burst_count)
+        // So at any threshold, one burst never removes a node that had no penalty.
+        and if burst_count <= 1 and start.scores[subject] is :clear {
+          now.scores[subject].is_member()
+        }
+    }
+  )
+}
+
+// The subject's penalty has risen by this much at most, and it's a member unless that would be
+// enough to remove it.
+spec fn has_gained_at_most(start: Node, now: Node, subject: NodeId, points: Int) -> Bool {
+  require 0 <= subject < start.scores.size, now.scores.size == start.scores.size
+
+  most = start.scores[subject].penalty() + points
+  if now.scores[subject].is_member() {
+    now.scores[subject].penalty() <= most
+  } else {
+    most >= start.policy.remove_at
+  }
+}
+
+// A burst that takes a heartbeat and runs on into the next round takes all the reports of it too.
+proof fn a_burst_only_shows_as_it_ends(
+  bus: Bus,
+  round: Int,
+  bursts: [Burst],
+  faults: [Fault],
+  subject: NodeId,
+) {
+  require bus.has(subject), has_injected(bus, round, bursts, faults)
+
+  claim bus.channels[subject].is_heard_by_all()
+    or bus.loses_every_report()
+    or is_silent(faults, round, subject)
+    or any burst in bursts { burst.last.round == round }
+}
+
+proof fn count_one_more_round(bursts: [Burst], first_round: Int, round: Int) {
+  require first_round <= round
+
+  claim bursts_ending_in(bursts, first_round, round + 1)
+    == bursts_ending_in(bursts, first_round, round)
+      + bursts.count(burst => burst.last.round == round)
+}
+
+// If the faults give only one node something to accuse, every round has few liars.
+pub proof fn one_accuser_is_one_liar(
+  bus: Bus,
+  round: Int,
+  bursts: [Burst],
+  faults: [Fault],
+  accuser: NodeId,
+) {
+  require has_injected(bus, round, bursts, faults)
+  require every fault in faults { fault.symptom is :silent or fault.node == accuser }
+
+  claim liar_count(bus) <= 1
+
+  prove every id in 0..bus.size() { id == accuser or not lies(bus, id) }
 }

@@ -1,0 +1,80 @@
+import ./faults { BusTime, slots_per_round }
+import ./notation { parse_burst, parse_fault }
+import ./score { Policy, Score }
+
+const lowest = Policy { remove_at: 2, clear_after: 2, probation: 2 }
+
+fn Cluster.play(
+  edit self,
+  first_round: Positive,
+  last_round: Int,
+  bursts: [Burst],
+  faults: [Fault],
+) {
+  for round in first_round..=last_round {
+    _ = @run_round(bus_in_round(round, @nodes.size, bursts, faults))
+  }
+}
+
+// The score that all nodes hold for node 3, after a run that's written as on the command line.
+fn node_3_after(node_count: Size, rounds: Int, bursts: [Str], faults: [Str]) -> Score {
+  var cluster = Cluster(node_count, lowest)
+  cluster.play(
+    1,
+    rounds,
+    bursts.map(text => parse_burst(text, node_count)),
+    faults.map(text => parse_fault(text, node_count)),
+  )
+  expect cluster.nodes.all(node => node.scores == cluster.nodes[0].scores)
+  cluster.nodes[0].scores[2]
+}
+
+// What else is wrong with five nodes, of which 2, 3 and 4 are healthy. A node that's silent from
+// the start is out before the burst.
+const bad_company: List<List<Text>> = [
+  ["1 accuses 2,3,4,5"],
+  ["5 accuses 1,2,3,4"],
+  ["5 accuses nobody"],
+  ["5 accuses 2,3 to 2,4", "5 silent to 3"],
+  ["1 silent"],
+  ["1 silent", "5 silent"],
+  ["1 silent until 2"],
+  ["1 silent until 2", "1 accuses 2,3,4"],
+  ["1 silent", "5 accuses 2,3,4"],
+]
+
+test "beside a liar or a removed node, a burst costs a point at most, which is then cleared" {
+  faults = bad_company[each(0..bad_company.size)].map(text => parse_fault(text, 5))
+  slots = slots_per_round(5)
+  for first in 0..slots {
+    for last in first..3 * slots {
+      burst = Burst {
+        first: BusTime { round: 3, slot: first + 1 },
+        last: BusTime { round: 3 + last / slots, slot: last % slots + 1 },
+      }
+
+      var cluster = Cluster(5, lowest)
+      for round in 1..=burst.last.round + lowest.clear_after {
+        cluster.play(round, round, [burst], faults)
+        for node in cluster.nodes {
+          expect node.scores[1..4].all(score => score.is_member() and score.penalty() <= 1)
+        }
+      }
+
+      expect cluster.nodes.all(node => node.scores[1..4].all(score => score is :clear))
+    }
+  }
+}
+
+test "bursts add up only if there's no clean stretch between them" {
+  expect node_3_after(5, 4, ["1.3", "4.3"], []) == :penalized(1, 0)
+  expect node_3_after(5, 3, ["1.3", "3.3"], []) == :removed(0)
+}
+
+// This is where rule 5 stops, and NOTES.md asks about it.
+test "two accusers gain a point of their own if a burst destroys every other report" {
+  accusers = ["1 accuses 3", "2 accuses 3"]
+  expect node_3_after(6, 2, [], accusers) == :clear
+  expect node_3_after(6, 2, ["1.9-2.3"], accusers[..1]) == :penalized(1, 0)
+  expect node_3_after(6, 2, ["1.9-2.3"], accusers) == :removed(0)
+}
