@@ -51,6 +51,79 @@ pub fn a_silent_node_is_removed(
   )
 }
 
+// A removed node that's silent in the first of these rounds needs `probation` more to come back,
+// however much of its probation it had served, and whatever happens in them.
+pub fn silence_restarts_probation(
+  edit cluster: Cluster,
+  buses: [Bus],
+  voter: NodeId,
+  subject: NodeId,
+) -> ProofOnly<Bool> {
+  require 0 <= voter < cluster.nodes.size, 0 <= subject < cluster.nodes.size
+  require every bus in buses { bus.channels.size == cluster.nodes.size }
+
+  claim result
+
+  spec start = cluster.nodes[voter]
+  spec is_covered = 1 <= buses.size <= start.policy.probation
+    and not start.scores[subject].is_member()
+    and buses[0].channels[subject].is_heard_by_none()
+    and has_few_liars(buses[0], start.scores)
+  for at, bus in buses {
+    invariant cluster.nodes.size == start.scores.size, cluster.nodes[voter].policy == start.policy
+    invariant if at == 0 { cluster.nodes[voter] == start }
+    invariant if is_covered and at > 0 {
+      cluster.nodes[voter].scores[subject] is :removed(run) and run < at
+    }
+
+    _ = cluster.run_round(bus)
+  }
+
+  proof_only(if is_covered { not cluster.nodes[voter].scores[subject].is_member() })
+}
+
+// A node that everybody hears, before witnesses, is a member with no penalty after `clear_after`
+// rounds, or after `probation` rounds if it was out.
+pub fn a_healthy_node_recovers(
+  edit cluster: Cluster,
+  buses: [Bus],
+  voter: NodeId,
+  subject: NodeId,
+) -> ProofOnly<Bool> {
+  require 0 <= voter < cluster.nodes.size, 0 <= subject < cluster.nodes.size
+  require every bus in buses { bus.channels.size == cluster.nodes.size }
+
+  claim result
+
+  spec start = cluster.nodes[voter]
+  spec needed = if start.scores[subject].is_member() {
+    start.policy.clear_after
+  } else {
+    start.policy.probation
+  }
+
+  spec var is_covered = true
+  for at, bus in buses {
+    invariant cluster.nodes.size == start.scores.size, cluster.nodes[voter].policy == start.policy
+    invariant if is_covered {
+      match cluster.nodes[voter].scores[subject] {
+        :clear => true
+        :penalized(_, run) => at <= run and at < needed and needed == start.policy.clear_after
+        :removed(run) => at <= run and at < needed and needed == start.policy.probation
+      }
+    }
+
+    spec is_covered = is_covered
+      and bus.channels[subject].is_heard_by_all()
+      and is_witnessed(bus, cluster.nodes[voter].scores, subject)
+    _ = cluster.run_round(bus)
+  }
+
+  proof_only(
+    if is_covered and buses.size >= needed { cluster.nodes[voter].scores[subject] is :clear }
+  )
+}
+
 spec fn is_silent(faults: [Fault], round: Int, node: NodeId) -> Bool {
   any fault in faults {
     fault.node == node and fault.symptom is :silent and fault.is_active(round)

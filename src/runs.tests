@@ -17,7 +17,7 @@ fn Cluster.play(
 }
 
 // The score that all nodes hold for node 3, after a run that's written as on the command line.
-fn node_3_after(node_count: Size, rounds: Int, bursts: [Str], faults: [Str]) -> Score {
+fn node_3_after(node_count: Size, rounds: Int, bursts: [Text], faults: [Text]) -> Score {
   var cluster = Cluster(node_count, lowest)
   cluster.play(
     1,
@@ -73,8 +73,21 @@ test "bursts add up only if there's no clean stretch between them" {
 
 // This is where rule 5 stops, and NOTES.md asks about it.
 test "two accusers gain a point of their own if a burst destroys every other report" {
-  accusers = ["1 accuses 3", "2 accuses 3"]
+  accusers: List<Text> = ["1 accuses 3", "2 accuses 3"]
   expect node_3_after(6, 2, [], accusers) == :clear
   expect node_3_after(6, 2, ["1.9-2.3"], accusers[..1]) == :penalized(1, 0)
   expect node_3_after(6, 2, ["1.9-2.3"], accusers) == :removed(0)
+}
+
+test "a removed node that slips at any point of its probation serves all of it again" {
+  slip = each(3..5)
+  faults: List<Text> = ["3 silent until 2", "3 silent from {slip} until {slip}", "5 accuses nobody"]
+  expect node_3_after(5, slip + 1, [], faults) == :removed(1)
+  expect node_3_after(5, slip + 2, [], faults) == :clear
+}
+
+// Three nodes can't outvote a liar, and NOTES.md says what follows.
+test "among three nodes, an accuser keeps a penalty from being cleared" {
+  expect node_3_after(3, 20, ["1.3"], ["1 accuses 3"]) == :penalized(1, 0)
+  expect node_3_after(4, 3, ["1.3"], ["1 accuses 3"]) == :clear
 }

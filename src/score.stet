@@ -17,7 +17,9 @@ pub data Policy {
 pub type Verdict = clean | faulty | undecided
 
 // `clean_run` counts the clean rounds in a row toward clearing the penalty, or toward readmission.
-pub type Score = clear | penalized(penalty: Positive, clean_run: Int) | removed(clean_run: Int)
+pub type Score = clear | penalized(penalty: Positive, clean_run: Run) | removed(clean_run: Run)
+
+pub type Run = Int where it >= 0
 
 pub fn Score.is_member(self) -> Bool { self is not :removed(_) }
 
