@@ -58,8 +58,6 @@ pub fn conduct_of(bus: Bus, sender: NodeId) -> Conduct {
 
   links = bus.channels[sender].links
   for receiver in 1..links.size {
-    invariant every other in 0..receiver { get_the_same(bus, sender, other, 0) }
-
     if not matches_first_link(bus, sender, receiver) { return :two_faced }
   }
 

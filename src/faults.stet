@@ -111,22 +111,6 @@ fn Burst.inject(self, edit bus: Bus, round: Positive) {
 
   node_count = bus.channels.size
   for sender in 0..node_count {
-    invariant bus.size() == node_count
-    invariant every from in 0..node_count {
-      every to in 0..node_count {
-        if from < sender {
-          is_jammed(
-            (old bus).link(from, to),
-            bus.link(from, to),
-            @destroys(round, from + 1),
-            @destroys(round, node_count + from + 1),
-          )
-        } else {
-          bus.link(from, to) == (old bus).link(from, to)
-        }
-      }
-    }
-
     for receiver in 0..node_count {
       invariant bus.size() == node_count
       invariant every from in 0..node_count {
@@ -184,7 +168,6 @@ fn Fault.inject(self, edit bus: Bus) {
   }
 
   for receiver in 0..bus.channels.size {
-    invariant bus.size() == (old bus).size()
     invariant every from in 0..bus.size() {
       every to in 0..bus.size() {
         if to < receiver and @is_on_link(from, to) {

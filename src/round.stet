@@ -1,8 +1,6 @@
 // Why a round's vote comes out right. This module is all proof, and none of it runs.
-import ./bus { Bus, Channel, Link, delivered }
-import ./conduct {
-  get_the_same, is_truthful, is_two_faced, liar_count, lies, lies_to, two_faced_count,
-}
+import ./bus { Bus, delivered }
+import ./conduct { is_two_faced, liar_count, lies, two_faced_count }
 import ./limit {
   has_few_liars, is_witness, is_witnessed, is_misleading_member, is_truthful_member, keeps_limit,
   only_loses, truth_prevails,
@@ -208,7 +206,6 @@ proof fn Round.verdict_is_fair(self, receiver: NodeId, subject: NodeId) {
   if @bus.loses_every_report() { @no_reports_decide_nothing(receiver, subject) }
   is_heard = is_unanimous(@bus, subject, true)
   if is_unanimous(@bus, subject, is_heard) {
-    prove @bus.channels[subject].links[0].carries_heartbeat == is_heard
     if truth_prevails(@bus, @scores) {
       @truthful_members_decide(receiver, subject, is_heard)
     } else if only_loses(@bus) {
@@ -268,18 +265,13 @@ proof fn Round.losses_do_not_mislead(self, receiver: NodeId, subject: NodeId, is
   }
 
   table = @table(receiver)
-  prove every id in 0..@size() { not casts(table, id, subject, true_vote(not is_heard)) } by {
-    @row_says(receiver, id, subject)
-  }
+  prove every id in 0..@size() { not casts(table, id, subject, true_vote(not is_heard)) }
 
   prove votes(table, subject, true_vote(not is_heard)) == 0
   if table == @received(receiver) {
     prove every id in 0..@size() {
       if is_witness(@bus, id, subject) { casts(table, id, subject, true_vote(is_heard)) }
     }
-
-    prove range_list(0, @size()).count(id => is_witness(@bus, id, subject))
-      <= votes(table, subject, true_vote(is_heard))
   } else {
     count_by_id(table, row => row is not none, id => has_row(table, id))
     count_all_but_one(

@@ -152,7 +152,6 @@ pub fn a_burst_costs_at_most_one_point(
   spec start = cluster.nodes[voter]
   spec var is_covered = start.scores[subject].is_member()
   for round in first_round..end {
-    invariant cluster.nodes.size == start.scores.size, cluster.nodes[voter].policy == start.policy
     invariant if is_covered {
       has_gained_at_most(
         start,
