@@ -49,6 +49,20 @@ fn run(options: Options, bursts: [Burst], faults: [Fault]) -> Outcome {
 }
 
 fn Outcome.note(edit self, round: Int, cluster: Cluster) {
+  // Each field takes the first round in which its thing goes wrong, and keeps it.
+  spec agree = every a in cluster.nodes {
+    every b in cluster.nodes { a.scores == b.scores }
+  }
+
+  claim @scores_split_in
+    == if old @scores_split_in is none and not agree { some(round) } else { old @scores_split_in }
+  claim @limit_exceeded_in
+    == if old @limit_exceeded_in is none and not cluster.has_kept_limit {
+      some(round)
+    } else {
+      old @limit_exceeded_in
+    }
+
   is_split = cluster.nodes.any(node => node.scores != cluster.nodes[0].scores)
   if is_split and @scores_split_in is none { @scores_split_in = round }
   if not cluster.has_kept_limit and @limit_exceeded_in is none { @limit_exceeded_in = round }

@@ -53,6 +53,15 @@ test "a split beyond the fault limit is shown, and exits with 1" with scenarios 
   })
 }
 
+test "a split is reported, whichever node's score it's about" with scenarios {
+  (subject, witness, other, outsider) = each((1, 2, 3, 4), (2, 3, 4, 1), (3, 4, 1, 2), (4, 1, 2, 3))
+  faults = "--fault '{subject} silent to {witness},{other}' --fault '{other} silent to {outsider}'"
+  with_tool(() => {
+    result = run_command("--nodes 4 --rounds 1 {faults}")
+    expect result.exit_code == 1 and result.stdout.ends_with("first differed in round 1.\n")
+  })
+}
+
 test "a wrong command line exits with 2, and prints no chart" with scenarios {
   with_tool(() => {
     expect run_command("--fault '6 silent'") == CommandResult {
