@@ -10,6 +10,11 @@
     are two-faced. A truthful node does neither, and its report reaches everybody.
 - **May one point remove a node?** No: `--remove-at 1` is refused. The nodes can't tell a burst from a
   first round of silence, so at that threshold one burst could remove them all, against rule 5.
+- **Does rule 5 have to hold against several false accusers?** It doesn't beyond the fault limit, and a
+  burst that destroys the truthful reports takes a round beyond it. The accusers then win a point of
+  their own, on top of the burst's. So this removes node 3, and reports that the limit was exceeded:
+  `--nodes 6 --remove-at 2 --fault '1 accuses 3' --fault '2 accuses 3' --burst 1.9-2.3`.
+  Asking for more than two witnesses would stop that, but small clusters could no longer keep rule 6.
 - **Should a node that was deaf, or has restarted, be sent the others' scores?** It isn't. Every
   fault is put down to a sender, and every node keeps listening and scoring, even while it's removed.
   So scores that have split beyond the fault limit are not repaired.
@@ -32,6 +37,8 @@
   for its sender either.
 - A heartbeat that only a minority missed is voted clean, and one that exactly half missed is
   undecided, however often it happens.
+- An undecided round isn't part of a clean stretch. So among three nodes, which is beyond the fault
+  limit, one accuser can keep a penalty from ever being cleared, and bursts that are far apart add up.
 - A lost report costs its sender nothing.
 - A node's `accuses` faults add up when they overlap, and a lost report carries no lie.
 - A report is judged by what it says. So an `accuses` fault is no lie in a round where it happens to be

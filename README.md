@@ -58,33 +58,57 @@ A million rounds of five nodes take about 5 seconds, as does one round of a thou
 the cube of the number of nodes, and memory as its square: about 65 MB for a thousand.
 
 ## The fault limit
-Any amount may be lost, so long as all nodes see the same losses. In a round where some node lies, or is
-*two-faced* (its messages reach different nodes differently), there may be only one two-faced node.
-And the truthful members whose reports arrive have to number three or more, and exceed the lying and
-two-faced members by two or more. So four nodes outvote one liar, and six outvote two.
+Any amount may be lost, so long as all nodes see the same losses. In a round where some node *lies* (a
+report of its that arrives is untrue), or is *two-faced* (its messages reach different nodes
+differently), there may be only one two-faced node. And the truthful members whose reports arrive have
+to number three or more, and exceed the lying and two-faced members by two or more. So four nodes
+outvote one liar, and six outvote two.
 
 ## What's proved
-For any number of nodes, any thresholds, and any mix of lost messages and forged reports:
-- While every round keeps the fault limit, all nodes hold identical scores after each one. So they
-  remove and readmit a unit in the same round.
-- A node whose heartbeat reached everybody is neither penalized nor removed in that round, if at most
-  one node lies, whatever is lost. In a round that keeps the limit, that holds with several liars too.
-- On the same terms, a node whose heartbeat reached nobody is never voted clean.
-- In a round that keeps the limit, with two other nodes truthful, the first is voted clean, and the
-  second faulty.
-- What a node says of itself never changes a table's verdict on it.
-- Each faulty verdict costs a member one point, and it's removed exactly at the threshold.
-- A node is readmitted, or has its penalty cleared, exactly when it completes the full run of
-  consecutive clean verdicts.
+These hold for any number of nodes, any thresholds that the command accepts, and any mix of lost
+messages and forged reports. Two conditions recur, and each is about a single round:
+- *Liars are few* if at most one node lies, whatever is lost, or if the round keeps the fault limit. So
+  they're always few if only one node has `accuses` faults.
+- A node *has witnesses* if the round keeps the limit, and two other nodes are truthful.
 
-The claims are in src/cluster.stet, src/vote.stet and src/score.stet, the limit is in src/limit.stet,
-and the argument is in src/round.stet. They rest on the definitions of what a link delivers, in
-src/bus.stet, and of lying, two-faced and truthful, in src/conduct.stet.
+| Rule in NOTES.md | What's proved | Claims in src/ |
+|-|-|-|
+| 1. Agreement | While every round keeps the limit, all nodes hold identical scores after each one. So they remove and readmit a unit in the same round. | cluster.stet |
+| 2. False accusers | If liars are few, a node whose heartbeat reached everybody is neither penalized nor removed in that round. | cluster.stet |
+| 3. Own opinion | What a node says of itself never changes a table's verdict on it. | vote.stet |
+| 4. Probation | A node is readmitted, or has its penalty cleared, exactly when it completes the full run of consecutive clean verdicts. If liars are few, a round in which its heartbeat reaches nobody restarts its probation. | score.stet, runs.stet |
+| 5. One burst | While liars are few, each burst costs a member that has no `silent` fault in force at most one point, however long it is, and whoever else is silent or removed. So one burst never removes a node that had no penalty. | runs.stet |
+| 5. Recovery | A node whose heartbeat reaches everybody, and that has witnesses, is a member with no penalty after `--clear-after` such rounds in a row, or after `--probation` if it was out. | runs.stet |
+| 6. Silence | While liars are few and a node's heartbeat reaches nobody, it's out after `--remove-at` rounds with witnesses, in a row or not, and it stays out. | runs.stet |
+
+Also proved:
+- Each faulty verdict costs a member one point, and it's removed exactly at the threshold (score.stet).
+- Once they're parsed, bursts and faults lose and forge just the messages that Faults describes
+  (faults.stet).
+- A round is found to be within the fault limit exactly when it is, going by what its messages say when
+  they arrive (limit.stet, conduct.stet).
+- A run that's found to be within the limit throughout is never found to have split (main.stet).
+
+The argument for a round is in src/round.stet.
+
+## Where the proofs stop
+- Beyond the limit, nothing is promised about agreement, and nothing about a round with several liars.
+  A burst can leave two liars as the only voters, and NOTES.md has a run in which that removes a healthy
+  node.
+- Without witnesses, a penalty may never be cleared, and a silent node may never be removed.
+- A heartbeat that reaches only some nodes gets the same verdict everywhere, within the limit. Which
+  verdict isn't one of the rules above.
+- The claims' own definitions have to be read, not proved: what a link delivers (bus.stet), lying,
+  two-faced and truthful (conduct.stet), the limit (limit.stet), the messages that a fault hits
+  (faults.stet), and a score's penalty and membership (score.stet). The code that matches them is
+  tested against a separate model.
+- The claims are about calls that return. Indexes and arithmetic that aren't proved safe are checked at
+  run time, and a huge `--nodes` runs out of memory.
 
 ## What's only tested
-- That one burst, however long, costs a node at most one point. Every burst within five rounds is
-  tried, on three to six nodes.
-- Reading the command line, turning its faults into lost and forged messages, and printing the chart.
-- That long random runs, within the limit and beyond it, match a plain model of this page.
+- Reading the command line, passing it to the cluster, printing the chart and the two closing lines, and
+  the exit code. Random runs of three to seven nodes, within the limit and beyond it, go through the
+  whole command, and have to match a plain model of this page and NOTES.md, character for character.
+- Wider columns and the error messages, by a few examples, and runs of 200 nodes and of 100,000 rounds.
 
-Indexes and arithmetic that aren't proved safe are checked at run time. NOTES.md has the open questions.
+NOTES.md has the open questions.

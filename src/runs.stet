@@ -2,7 +2,8 @@
 // state, and is proved to return true. The command never calls them.
 //
 // They follow the score that one node, the voter, holds for another, the subject. So they hold at
-// every node, even if the nodes' scores have split.
+// every node, even if the nodes' scores have split. In each, `is_covered` says which runs the rule
+// is about, and the last expression is the rule.
 import ./bus { Bus }
 import ./cluster { Cluster }
 import ./conduct { liar_count, lies }
@@ -13,7 +14,7 @@ import ./score { Positive }
 import ./vote { NodeId }
 
 // A silent node is out after `remove_at` rounds with witnesses, whether or not they're in a row.
-// And it stays out for as long as it's silent.
+// And it stays out for as long as it's silent. Liars have to be few in every round.
 pub fn a_silent_node_is_removed(
   edit cluster: Cluster,
   buses: [Bus],
@@ -52,7 +53,7 @@ pub fn a_silent_node_is_removed(
 }
 
 // A removed node that's silent in the first of these rounds needs `probation` more to come back,
-// however much of its probation it had served, and whatever happens in them.
+// however much of its probation it had served. Liars have to be few in that first round.
 pub fn silence_restarts_probation(
   edit cluster: Cluster,
   buses: [Bus],
@@ -135,7 +136,8 @@ spec fn bursts_ending_in(bursts: [Burst], first_round: Int, end: Int) -> Int {
 }
 
 // In rounds `first_round..end`, a member that isn't silent gains at most a point for each burst
-// that ends in them, however long the bursts are, and whatever faults the other nodes have.
+// that ends in them, however long the bursts are, and whatever faults the other nodes have, so
+// long as liars are few in every round.
 pub fn a_burst_costs_at_most_one_point(
   edit cluster: Cluster,
   first_round: Positive,
