@@ -36,5 +36,9 @@ expect_exit 0 "$PROGRAM" --rounds 100000 --remove-at 2 \
 expect_exit 0 "$PROGRAM" --nodes 200 --rounds 3 --fault '200 silent'
 expect_text out 'node 200 removed'
 
+# A round of a thousand nodes takes seconds, even when every report names every node.
+expect_exit 0 timeout 60 "$PROGRAM" --nodes 1000 --rounds 1 --burst 1.1-1.1000
+[ "$(grep -o '1 x' out | wc -l)" -eq 1000 ]
+
 expect_exit 0 "$PROGRAM" --help
 expect_text out usage
