@@ -54,8 +54,9 @@ nodes, a round has the heartbeats in slots 1 to N, and the reports in slots N+1 
 | `--fault '4 accuses 1,2'` | Node 4 reports that it missed nodes 1 and 2, and no others. |
 | `--fault '4 accuses nobody to 5'` | It tells node 5 that it missed nobody, and the others the truth. |
 
-A million rounds of five nodes take about 5 seconds, as does one round of a thousand. Time grows as
-the cube of the number of nodes, and memory as its square: about 65 MB for a thousand.
+A million rounds of five nodes take about 3 seconds, as does one round of a thousand, whatever is lost.
+Time grows as the cube of the number of nodes, and memory as its square: about 65 MB for a thousand.
+Each accuser adds up to a bit for each pair of nodes, which makes about 200 MB if all thousand accuse.
 
 ## The fault limit
 Any amount may be lost, so long as all nodes see the same losses. In a round where some node *lies* (a

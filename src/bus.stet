@@ -73,10 +73,10 @@ pub fn Bus.lose_report(edit self, sender: NodeId, receiver: NodeId) {
 // A second lie adds to the first, and neither gets through where the report is lost.
 pub fn Bus.forge_report(edit self, sender: NodeId, receiver: NodeId, lie: Report) {
   edit link = @channels[sender].links[receiver]
-  link.report = match link.report {
-    :intact => :forged(lie)
-    :forged(earlier) => :forged(Report { missed: earlier.missed + lie.missed })
-    :lost => :lost
+  match edit link.report {
+    :intact => link.report = :forged(lie)
+    :forged(earlier) => earlier.missed.add_all(lie.missed)
+    :lost => {}
   }
 }
 

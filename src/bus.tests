@@ -1,5 +1,5 @@
-const truth = Report { missed: [] }
-const lie = Report { missed: [2] }
+const truth = Report([])
+const lie = Report([2])
 
 test "a fault on one link reaches only its receiver" {
   var bus = Bus(3)

@@ -20,10 +20,10 @@ test "columns widen for long runs and large thresholds" {
 test "nodes that agree share a line" {
   chart = Chart(3, 20, strict)
   var remover = Node(3, strict), keeper = Node(3, strict)
-  _ = remover.finish_round(List.filled(3, some(Report { missed: [1] })))
+  _ = remover.finish_round(List.filled(3, some(Report([1]))))
   before = [remover, keeper, remover]
-  removed = remover.finish_round(List.filled(3, some(Report { missed: [1] })))
-  kept = keeper.finish_round(List.filled(3, some(Report { missed: [] })))
+  removed = remover.finish_round(List.filled(3, some(Report([1]))))
+  kept = keeper.finish_round(List.filled(3, some(Report([]))))
   expect chart.round_lines(
     7,
     List.filled(3, before[0]),

@@ -11,7 +11,7 @@ fn silence(edit bus: Bus, sender: NodeId, receivers: [NodeId]) {
 fn with_accusers(node_count: Size, accusers: [NodeId]) -> Bus {
   var bus = Bus(node_count)
   for accuser in accusers {
-    for receiver in 0..node_count { bus.forge_report(accuser, receiver, Report { missed: [0] }) }
+    for receiver in 0..node_count { bus.forge_report(accuser, receiver, Report([0])) }
   }
 
   bus
@@ -69,9 +69,7 @@ test "four nodes agree, whomever a two-faced one reaches and lies to" {
       misses += 1
     }
 
-    if each(false, true) {
-      bus.forge_report(3, receiver, Report { missed: [0, 1, 2, 3] })
-    }
+    if each(false, true) { bus.forge_report(3, receiver, Report([0, 1, 2, 3])) }
 
     if each(false, true) { bus.lose_report(3, receiver) }
   }

@@ -20,7 +20,7 @@ test "a fault on any one link is two-faced" {
   match each(0..3) {
     0 => bus.lose_heartbeat(0, receiver)
     1 => bus.lose_report(0, receiver)
-    else => bus.forge_report(0, receiver, Report { missed: [2] })
+    else => bus.forge_report(0, receiver, Report([2]))
   }
 
   expect [0, 1, 2].map(id => conduct_of(bus, id)) == [Conduct.two_faced, :truthful, :truthful]

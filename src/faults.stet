@@ -93,7 +93,7 @@ fn Burst.covers(self, round: Int, slot: Int) -> Bool {
 
 spec fn is_jammed(before: Link, now: Link, loses_heartbeat: Bool, loses_report: Bool) -> Bool {
   now.carries_heartbeat == (before.carries_heartbeat and not loses_heartbeat)
-    and if loses_report { now.report is :lost } else { now.report == before.report }
+    and if loses_report { now.report is :lost } else { identical(now.report, before.report) }
 }
 
 fn Burst.inject(self, edit bus: Bus, round: Positive) {
@@ -123,7 +123,7 @@ fn Burst.inject(self, edit bus: Bus, round: Positive) {
               @destroys(round, node_count + from + 1),
             )
           } else {
-            bus.link(from, to) == (old bus).link(from, to)
+            identical(bus.link(from, to), (old bus).link(from, to))
           }
         }
       }
@@ -162,7 +162,7 @@ fn Fault.inject(self, edit bus: Bus) {
       if @is_on_link(from, to) {
         shows_symptom((old bus).link(from, to), bus.link(from, to), @symptom)
       } else {
-        bus.link(from, to) == (old bus).link(from, to)
+        identical(bus.link(from, to), (old bus).link(from, to))
       }
     }
   }
@@ -173,7 +173,7 @@ fn Fault.inject(self, edit bus: Bus) {
         if to < receiver and @is_on_link(from, to) {
           shows_symptom((old bus).link(from, to), bus.link(from, to), @symptom)
         } else {
-          bus.link(from, to) == (old bus).link(from, to)
+          identical(bus.link(from, to), (old bus).link(from, to))
         }
       }
     }
@@ -184,8 +184,10 @@ fn Fault.inject(self, edit bus: Bus) {
         bus.lose_heartbeat(@node, receiver)
         bus.lose_report(@node, receiver)
       }
-      :accuses(victims) => bus.forge_report(@node, receiver, Report { missed: copy victims })
+      :accuses(victims) => bus.forge_report(@node, receiver, Report(victims))
     }
+
+    prove shows_symptom((old bus).link(@node, receiver), bus.link(@node, receiver), @symptom)
   }
 }
 

@@ -41,8 +41,8 @@ test "a node's accusations add up, for the receivers that are told both" {
     ],
   )
 
-  expect bus.channels[2].links[0] == Link { report: :forged(Report { missed: [0, 1] }) }
-  expect bus.channels[2].links[1] == Link { report: :forged(Report { missed: [0] }) }
+  expect bus.channels[2].links[0] == Link { report: :forged(Report([0, 1])) }
+  expect bus.channels[2].links[1] == Link { report: :forged(Report([0])) }
 }
 
 // A burst that runs on into the next round has destroyed the reports of what it did in this one.

@@ -1,6 +1,7 @@
 // The rules that each node follows. In a round, every node broadcasts a heartbeat and then a report
 // of the heartbeats that it missed, and votes on the reports that reach it. A node knows nothing
 // but what it receives, and that includes its own messages, which it reads back from the bus.
+import bitset { BitSet }
 import ./score { Policy, Score, Verdict }
 import ./vote { NodeId, Report, Table, majority, min_witnesses, verdict_on }
 
@@ -20,9 +21,9 @@ pub fn Node.new(node_count: Size, policy: Policy) -> Node {
 pub fn report_of(heard: [Bool]) -> Report {
   claim every sender in 0..heard.size { result.missed.has(sender) == not heard[sender] }
 
-  var missed = List<NodeId>()
+  var missed = BitSet()
   for sender, was_heard in heard {
-    if not was_heard { missed.push(sender) }
+    if not was_heard { missed.add(sender) }
   }
 
   Report { missed }

@@ -1,6 +1,6 @@
 const strict = Policy { remove_at: 2, clear_after: 1, probation: 2 }
 
-fn missing(take missed: List<NodeId>) -> Report? { Report { missed } }
+fn missing(missed: [NodeId]) -> Report? { Report(missed) }
 
 // One of five nodes, after nodes 0 and 1 were voted out.
 fn with_two_removed() -> Node {
@@ -9,7 +9,7 @@ fn with_two_removed() -> Node {
   node
 }
 
-expect report_of([true, false, true, false]) == Report { missed: [1, 3] }
+expect report_of([true, false, true, false]) == Report([1, 3])
 
 test "each column moves its own node's score" {
   expect with_two_removed().scores == [:removed(0), :removed(0), :clear, :clear, :clear]

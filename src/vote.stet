@@ -1,12 +1,22 @@
 // The vote on one column of a round's table of reports.
+import bitset { BitSet }
 import cost
 import ./score { Verdict }
 
 // A node's position on the bus, from 0. The command shows it from 1.
 pub type NodeId = Int
 
-// What a node broadcasts in each round: whose heartbeats it missed.
-pub data Report { missed: List<NodeId> }
+// What a node broadcasts in each round: whose heartbeats it missed. Every node looks up every node
+// in every report, so a lookup mustn't be a search.
+pub data Report { missed: BitSet }
+
+pub fn Report.new(missed: [NodeId]) -> Report {
+  claim every id: NodeId { result.missed.has(id) == missed.has(id) }
+
+  var report = Report { missed: BitSet() }
+  for id in missed { report.missed.add(id) }
+  report
+}
 
 // A row for each node, which is none if its report didn't arrive or doesn't count.
 pub type Table = List<Report?>
@@ -73,4 +83,9 @@ pub proof fn own_row_is_ignored(a: Table, b: Table, subject: NodeId) {
   require a.size == b.size, every voter in 0..a.size { voter == subject or a[voter] == b[voter] }
 
   claim verdict_on(a, subject) == verdict_on(b, subject)
+
+  prove every voter in 0..a.size {
+    casts(a, voter, subject, :missed) == casts(b, voter, subject, :missed)
+      and casts(a, voter, subject, :heard) == casts(b, voter, subject, :heard)
+  }
 }

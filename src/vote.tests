@@ -2,8 +2,8 @@
 // ? is a report that's absent.
 fn verdict(column: Str) -> Verdict {
   table: Table = column.bytes.map(cell => match cell {
-    'x' => some(Report { missed: [0] })
-    '.' => some(Report { missed: [1] })
+    'x' => some(Report([0]))
+    '.' => some(Report([1]))
     else => none
   })
 
