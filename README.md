@@ -75,7 +75,7 @@ messages and forged reports. Two conditions recur, and each is about a single ro
 | Rule in NOTES.md | What's proved | Claims in src/ |
 |-|-|-|
 | 1. Agreement | While every round keeps the limit, all nodes hold identical scores after each one. So they remove and readmit a unit in the same round. | cluster.stet |
-| 2. False accusers | If liars are few, a node whose heartbeat reached everybody is neither penalized nor removed in that round. | cluster.stet |
+| 2. False accusers | If liars are few, a node whose heartbeat reached everybody is neither penalized nor removed in that round. Nor, in any round at all, is a node that only one other says it missed, whether that one lies or has a broken receiver. | cluster.stet |
 | 3. Own opinion | What a node says of itself never changes a table's verdict on it. | vote.stet |
 | 4. Probation | A node is readmitted, or has its penalty cleared, exactly when it completes the full run of consecutive clean verdicts. If liars are few, a round in which its heartbeat reaches nobody restarts its probation. | score.stet, runs.stet |
 | 5. One burst | While liars are few, each burst costs a member that has no `silent` fault in force at most one point, however long it is, and whoever else is silent or removed. So one burst never removes a node that had no penalty. | runs.stet |

@@ -1,5 +1,6 @@
 // All the nodes, run a round at a time over the simulated bus.
 import ./bus { Bus, delivered }
+import ./conduct { accuser_count }
 import ./limit { has_few_liars, is_within_limit, keeps_limit }
 import ./node { Node, has_voted, report_of }
 import ./round { Round, is_fair }
@@ -54,6 +55,15 @@ pub fn Cluster.run_round(edit self, bus: Bus) -> List<List<Verdict>> {
   claim every id, before in old @nodes {
     every subject, channel in bus.channels {
       if has_few_liars(bus, before.scores) and channel.is_heard_by_all() {
+        is_unharmed(before.scores[subject], @nodes[id].scores[subject])
+      }
+    }
+  }
+
+  // Nor can a lone accuser that really did miss the heartbeat, as one with a broken receiver does.
+  claim every id, before in old @nodes {
+    every subject in 0..bus.size() {
+      if accuser_count(bus, subject) <= 1 {
         is_unharmed(before.scores[subject], @nodes[id].scores[subject])
       }
     }

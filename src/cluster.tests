@@ -101,6 +101,14 @@ test "an accuser whose report is the only one to arrive penalizes nobody" {
   expect cluster.all_hold([:clear, :clear, :clear, :clear])
 }
 
+test "a node that misses every heartbeat, and says so, penalizes nobody" {
+  node_count = each(3..7)
+  var cluster = Cluster(node_count, usual), bus = Bus(node_count)
+  for sender in 0..node_count { bus.lose_heartbeat(sender, 1) }
+  _ = cluster.run_round(bus)
+  expect cluster.all_hold(List.filled(node_count, Score.clear))
+}
+
 test "a cluster that has removed every node recovers" {
   var cluster = Cluster(3, usual), bus = Bus(3)
   for sender in 0..3 {

@@ -39,6 +39,15 @@ pub spec fn is_truthful(bus: Bus, sender: NodeId) -> Bool {
 
 pub spec fn liar_count(bus: Bus) -> Int { range_list(0, bus.size()).count(id => lies(bus, id)) }
 
+// Whether it tells anybody that it missed another node, be that a lie or the fault of its receiver.
+pub spec fn is_accuser(bus: Bus, sender: NodeId, subject: NodeId) -> Bool {
+  sender != subject and any receiver in 0..bus.size() { bus.says_missed(sender, receiver, subject) }
+}
+
+pub spec fn accuser_count(bus: Bus, subject: NodeId) -> Int {
+  range_list(0, bus.size()).count(id => is_accuser(bus, id, subject))
+}
+
 pub spec fn two_faced_count(bus: Bus) -> Int {
   range_list(0, bus.size()).count(id => is_two_faced(bus, id))
 }

@@ -1,6 +1,6 @@
 // Why a round's vote comes out right. This module is all proof, and none of it runs.
 import ./bus { Bus, delivered }
-import ./conduct { is_two_faced, liar_count, lies, two_faced_count }
+import ./conduct { accuser_count, is_accuser, is_two_faced, liar_count, lies, two_faced_count }
 import ./limit {
   has_few_liars, is_witness, is_witnessed, is_misleading_member, is_truthful_member, keeps_limit,
   only_loses, truth_prevails,
@@ -155,9 +155,10 @@ proof fn Round.only_members_count(self, receiver: NodeId) {
 
 // What a verdict has to be on a node whose heartbeat reached everybody, or nobody, for a voter that
 // began the round with these scores. It's never wrong while liars are few, and witnesses decide it.
-// With no reports, there's no verdict on anybody.
+// With no reports, there's no verdict on anybody, and one accuser never makes a node faulty.
 pub spec fn is_fair(verdict: Verdict, bus: Bus, scores: [Score], subject: NodeId) -> Bool {
   if bus.loses_every_report() and verdict != :undecided { return false }
+  if accuser_count(bus, subject) <= 1 and verdict == :faulty { return false }
   every is_heard: Bool {
     if is_unanimous(bus, subject, is_heard) {
       if is_witnessed(bus, scores, subject) {
@@ -199,10 +200,11 @@ pub proof fn Round.all_verdicts_are_fair(self, nodes: [Node]) {
 spec fn Round.seen_by(self, node: Node) -> Round { Round { ..self, scores: node.scores } }
 
 proof fn Round.verdict_is_fair(self, receiver: NodeId, subject: NodeId) {
-  require @is_valid(), @has(receiver)
+  require @is_valid(), @has(receiver), @has(subject)
 
   claim is_fair(@verdict(receiver, subject), @bus, @scores, subject)
 
+  @only_accusers_vote_missed(receiver, subject)
   if @bus.loses_every_report() { @no_reports_decide_nothing(receiver, subject) }
   is_heard = is_unanimous(@bus, subject, true)
   if is_unanimous(@bus, subject, is_heard) {
@@ -213,6 +215,18 @@ proof fn Round.verdict_is_fair(self, receiver: NodeId, subject: NodeId) {
     } else {
       @only_liars_vote_wrong(receiver, subject, is_heard)
     }
+  }
+}
+
+proof fn Round.only_accusers_vote_missed(self, receiver: NodeId, subject: NodeId) {
+  require @is_valid(), @has(receiver), @has(subject)
+
+  claim votes(@table(receiver), subject, :missed) <= accuser_count(@bus, subject)
+
+  prove every id in 0..@size() {
+    if casts(@table(receiver), id, subject, :missed) { is_accuser(@bus, id, subject) }
+  } by {
+    @row_says(receiver, id, subject)
   }
 }
 
