@@ -77,10 +77,10 @@ messages and forged reports. Two conditions recur, and each is about a single ro
 | 1. Agreement | While every round keeps the limit, all nodes hold identical scores after each one. So they remove and readmit a unit in the same round. | cluster.stet |
 | 2. False accusers | If liars are few, a node whose heartbeat reached everybody is neither penalized nor removed in that round. Nor, in any round at all, is a node that only one other says it missed, whether that one lies or has a broken receiver. | cluster.stet |
 | 3. Own opinion | What a node says of itself never changes a table's verdict on it. | vote.stet |
-| 4. Probation | A node is readmitted, or has its penalty cleared, exactly when it completes the full run of consecutive clean verdicts. If liars are few, a round in which its heartbeat reaches nobody restarts its probation. | score.stet, runs.stet |
+| 4. Probation | A node is readmitted, or has its penalty cleared, exactly when it completes the full run of consecutive clean verdicts. If liars are few, a round in which its heartbeat reaches no other node restarts its probation. | score.stet, runs.stet |
 | 5. One burst | While liars are few, each burst costs a member that has no `silent` fault in force at most one point, however long it is, and whoever else is silent or removed. So one burst never removes a node that had no penalty. | runs.stet |
 | 5. Recovery | A node whose heartbeat reaches everybody, and that has witnesses, is a member with no penalty after `--clear-after` such rounds in a row, or after `--probation` if it was out. | runs.stet |
-| 6. Silence | While liars are few and a node's heartbeat reaches nobody, it's out after `--remove-at` rounds with witnesses, in a row or not, and it stays out. | runs.stet |
+| 6. Silence | While liars are few and a node's heartbeat reaches no other node, it's out after `--remove-at` rounds with witnesses, in a row or not, and it stays out. | runs.stet |
 
 Also proved:
 - Each faulty verdict costs a member one point, and it's removed exactly at the threshold (score.stet).

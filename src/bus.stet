@@ -18,10 +18,6 @@ pub spec fn Channel.is_heard_by_all(self) -> Bool {
   every link in @links { link.carries_heartbeat }
 }
 
-pub spec fn Channel.is_heard_by_none(self) -> Bool {
-  every link in @links { not link.carries_heartbeat }
-}
-
 pub type Bus { pub readonly channels: List<Channel> }
   claim every channel in @channels { channel.links.size == @channels.size }
 
@@ -36,6 +32,13 @@ pub spec fn Bus.link(self, sender: NodeId, receiver: NodeId) -> Link {
 
 pub spec fn Bus.carries_heartbeat(self, sender: NodeId, receiver: NodeId) -> Bool {
   @has(sender) and @has(receiver) and @channels[sender].links[receiver].carries_heartbeat
+}
+
+// Its heartbeat reaches no other node, though it may still read it back itself.
+pub spec fn Bus.is_missed_by_others(self, sender: NodeId) -> Bool {
+  every receiver in 0..@size() {
+    receiver == sender or not @carries_heartbeat(sender, receiver)
+  }
 }
 
 pub spec fn Bus.carries_report(self, sender: NodeId, receiver: NodeId) -> Bool {

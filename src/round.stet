@@ -153,9 +153,9 @@ proof fn Round.only_members_count(self, receiver: NodeId) {
     <= range_list(0, @size()).count(id => has_row(rows, id))
 }
 
-// What a verdict has to be on a node whose heartbeat reached everybody, or nobody, for a voter that
-// began the round with these scores. It's never wrong while liars are few, and witnesses decide it.
-// With no reports, there's no verdict on anybody, and one accuser never makes a node faulty.
+// What a verdict has to be on a node whose heartbeat reached all the others, or none, for a voter
+// that began the round with these scores. It's never wrong while liars are few, and witnesses
+// decide it. With no reports there's no verdict on anybody, and one accuser makes nobody faulty.
 pub spec fn is_fair(verdict: Verdict, bus: Bus, scores: [Score], subject: NodeId) -> Bool {
   if bus.loses_every_report() and verdict != :undecided { return false }
   if accuser_count(bus, subject) <= 1 and verdict == :faulty { return false }
@@ -170,10 +170,11 @@ pub spec fn is_fair(verdict: Verdict, bus: Bus, scores: [Score], subject: NodeId
   }
 }
 
-// Whether everybody heard the subject's heartbeat, or with `is_heard` false, everybody missed it.
+// Whether all the others heard the subject's heartbeat, or with `is_heard` false, all missed it.
 spec fn is_unanimous(bus: Bus, subject: NodeId, is_heard: Bool) -> Bool {
-  0 <= subject < bus.channels.size
-    and every link in bus.channels[subject].links { link.carries_heartbeat == is_heard }
+  0 <= subject < bus.channels.size and every id, link in bus.channels[subject].links {
+    id == subject or link.carries_heartbeat == is_heard
+  }
 }
 
 spec fn deserved(is_heard: Bool) -> Verdict {

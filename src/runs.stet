@@ -38,8 +38,7 @@ pub fn a_silent_node_is_removed(
     }
 
     spec scores = cluster.nodes[voter].scores
-    spec is_covered =
-      is_covered and bus.channels[subject].is_heard_by_none() and has_few_liars(bus, scores)
+    spec is_covered = is_covered and bus.is_missed_by_others(subject) and has_few_liars(bus, scores)
     spec witnessed_rounds += Int(is_witnessed(bus, scores, subject))
     _ = cluster.run_round(bus)
   }
@@ -68,7 +67,7 @@ pub fn silence_restarts_probation(
   spec start = cluster.nodes[voter]
   spec is_covered = 1 <= buses.size <= start.policy.probation
     and not start.scores[subject].is_member()
-    and buses[0].channels[subject].is_heard_by_none()
+    and buses[0].is_missed_by_others(subject)
     and has_few_liars(buses[0], start.scores)
   for at, bus in buses {
     invariant cluster.nodes.size == start.scores.size, cluster.nodes[voter].policy == start.policy

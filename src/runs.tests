@@ -86,6 +86,12 @@ test "a removed node that slips at any point of its probation serves all of it a
   expect node_3_after(5, slip + 2, [], faults) == :clear
 }
 
+test "a node that is heard by nobody but itself is removed, and stays out" {
+  (node_count, others) = each((3, "1,2"), (4, "1,2,4"), (5, "1,2,4,5"))
+  expect node_3_after(node_count, 1, [], ["3 silent to {others}"]) == :penalized(1, 0)
+  expect node_3_after(node_count, each(2, 9), [], ["3 silent to {others}"]) == :removed(0)
+}
+
 // Three nodes can't outvote a liar, and NOTES.md says what follows.
 test "among three nodes, an accuser keeps a penalty from being cleared" {
   expect node_3_after(3, 20, ["1.3"], ["1 accuses 3"]) == :penalized(1, 0)
