@@ -79,6 +79,7 @@ messages and forged reports. Two conditions recur, and each is about a single ro
 | 3. Own opinion | What a node says of itself never changes a table's verdict on it. | vote.stet |
 | 4. Probation | A node is readmitted, or has its penalty cleared, exactly when it completes the full run of consecutive clean verdicts. If liars are few, a round in which its heartbeat reaches no other node restarts its probation. | score.stet, runs.stet |
 | 5. One burst | While liars are few, each burst costs a member that has no `silent` fault in force at most one point, however long it is, and whoever else is silent or removed. So one burst never removes a node that had no penalty. | runs.stet |
+| 5. One burst among liars | However many nodes lie while a single burst lasts, it costs such a member at most two points, if liars are few in the other rounds. So from the default `--remove-at 3` up, it never removes a node that had no penalty. | runs.stet |
 | 5. Recovery | A node whose heartbeat reaches everybody, and that has witnesses, is a member with no penalty after `--clear-after` such rounds in a row, or after `--probation` if it was out. | runs.stet |
 | 6. Silence | While liars are few and a node's heartbeat reaches no other node, it's out after `--remove-at` rounds with witnesses, in a row or not, and it stays out. | runs.stet |
 
@@ -93,9 +94,9 @@ Also proved:
 The argument for a round is in src/round.stet.
 
 ## Where the proofs stop
-- Beyond the limit, nothing is promised about agreement, and nothing about a round with several liars.
-  A burst can leave two liars as the only voters, and NOTES.md has a run in which that removes a healthy
-  node.
+- Beyond the limit, nothing is promised about agreement, and several liars can cost a healthy node a
+  point in each round. A burst can leave two liars as the only voters, and NOTES.md has a run at
+  `--remove-at 2` in which that removes a healthy node.
 - Without witnesses, a penalty may never be cleared, and a silent node may never be removed.
 - A heartbeat that reaches only some nodes gets the same verdict everywhere, within the limit. Which
   verdict isn't one of the rules above.

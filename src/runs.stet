@@ -184,6 +184,47 @@ pub fn a_burst_costs_at_most_one_point(
   )
 }
 
+// However many nodes lie while one burst lasts, a member that isn't silent gains at most two
+// points: one as the burst begins, and one as it ends. Liars have to be few only in the other
+// rounds.
+pub fn a_burst_among_liars_costs_at_most_two_points(
+  edit cluster: Cluster,
+  first_round: Positive,
+  end: Int,
+  burst: Burst,
+  faults: [Fault],
+  voter: NodeId,
+  subject: NodeId,
+) -> ProofOnly<Bool> {
+  require 0 <= voter < cluster.nodes.size, 0 <= subject < cluster.nodes.size, first_round <= end
+
+  claim result
+
+  spec start = cluster.nodes[voter]
+  spec var is_covered = start.scores[subject].is_member()
+  for round in first_round..end {
+    invariant if is_covered {
+      has_gained_at_most(
+        start,
+        cluster.nodes[voter],
+        subject,
+        Int(burst.first.round < round) + Int(burst.last.round < round),
+      )
+    }
+
+    bus = bus_in_round(round, cluster.nodes.size, [burst], faults)
+    spec is_covered = is_covered
+      and not is_silent(faults, round, subject)
+      and (burst.first.round <= round <= burst.last.round
+        or has_few_liars(bus, cluster.nodes[voter].scores))
+    proof a_burst_only_shows_as_it_ends(bus, round, [burst], faults, subject)
+    prove if burst.first.round < round < burst.last.round { bus.loses_every_report() }
+    _ = cluster.run_round(bus)
+  }
+
+  proof_only(if is_covered { has_gained_at_most(start, cluster.nodes[voter], subject, 2) })
+}
+
 // The subject's penalty has risen by this much at most, and it's a member unless that would be
 // enough to remove it.
 spec fn has_gained_at_most(start: Node, now: Node, subject: NodeId, points: Int) -> Bool {

@@ -79,6 +79,27 @@ test "two accusers gain a point of their own if a burst destroys every other rep
   expect node_3_after(6, 2, ["1.9-2.3"], accusers) == :removed(0)
 }
 
+test "at the default threshold, no burst lets two accusers remove a node" {
+  faults = ["1 accuses 3,4,5,6", "2 accuses 3,4,5,6"].map(text => parse_fault(text, 6))
+  slots = slots_per_round(6)
+  var highest_penalty = 0
+  for first in 0..slots {
+    for last in first..3 * slots {
+      burst = parse_burst("1.{first + 1}-{last / slots + 1}.{last % slots + 1}", 6)
+      var cluster = Cluster(6, Policy { ..lowest, remove_at: 3 })
+      for round in 1..=burst.last.round + lowest.clear_after {
+        cluster.play(round, round, [burst], faults)
+        expect cluster.nodes.all(node => node.scores.all(score => score.is_member()))
+        highest_penalty = max(highest_penalty, cluster.nodes[0].scores[2].penalty())
+      }
+
+      expect cluster.nodes.all(node => node.scores.all(score => score is :clear))
+    }
+  }
+
+  expect highest_penalty == 2
+}
+
 test "a removed node that slips at any point of its probation serves all of it again" {
   slip = each(3..5)
   faults: List<Text> = ["3 silent until 2", "3 silent from {slip} until {slip}", "5 accuses nobody"]
