@@ -28,7 +28,8 @@ rounds, and node 4 accuses node 1 throughout:
 A cell has the node's penalty, or `out`. After that, `x` means that it was voted faulty, `?` that the
 vote was undecided, and `2/4` that it has had two of the four clean rounds that it needs. If the nodes
 see a round differently, each view gets a line. The exit code is 0, or 1 if their scores ever differed,
-or 2 for a wrong command line.
+or 2 for a wrong command line. It's 101 if the output can't be written, 102 if memory is refused, and 141
+for a closed pipe.
 
 ## A round
 1. Every node broadcasts a heartbeat, and then a report of the heartbeats that it missed.
@@ -37,8 +38,9 @@ or 2 for a wrong command line.
 3. A faulty round adds a penalty point, and `--remove-at` points (3) remove the node. That has to be
    at least 2, since a burst can cost a healthy node one.
    `--clear-after` clean rounds in a row (4) clear the whole penalty.
-4. A removed node loses its vote, but goes on sending. `--probation` clean rounds in a row (5) readmit
-   it, with no penalty. An undecided round costs no point, but it restarts either run.
+4. A removed node goes on sending, but its report only counts in a round where fewer than three members'
+   reports arrive. `--probation` clean rounds in a row (5) readmit it, with no penalty. An undecided
+   round costs no point, but it restarts either run.
 
 ## Faults
 `--nodes` (5) and `--rounds` (20) size the run, and `--burst` and `--fault` can be repeated. With N
@@ -62,8 +64,8 @@ Each accuser adds up to a bit for each pair of nodes, which makes about 200 MB i
 Any amount may be lost, so long as all nodes see the same losses. In a round where some node *lies* (a
 report of its that arrives is untrue), or is *two-faced* (its messages reach different nodes
 differently), there may be only one two-faced node. And the truthful members whose reports arrive have
-to number three or more, and exceed the lying and two-faced members by two or more. So four nodes
-outvote one liar, and six outvote two.
+to number three or more, and exceed the lying and two-faced members by two or more. So if no report is
+lost, four members outvote one liar, and six outvote two.
 
 ## What's proved
 These hold for any number of nodes, any thresholds that the command accepts, and any mix of lost
@@ -89,6 +91,7 @@ Also proved:
   (faults.stet).
 - A round is found to be within the fault limit exactly when it is, going by what its messages say when
   they arrive (limit.stet, conduct.stet).
+- The work of voting on a column is bounded by the number of rows, whatever they say (vote.stet).
 - A run that's found to be within the limit throughout is never found to have split (main.stet).
 
 The argument for a round is in src/round.stet.
@@ -97,12 +100,13 @@ The argument for a round is in src/round.stet.
 - Beyond the limit, nothing is promised about agreement, and several liars can cost a healthy node a
   point in each round. A burst can leave two liars as the only voters, and NOTES.md has a run at
   `--remove-at 2` in which that removes a healthy node.
-- Without witnesses, a penalty may never be cleared, and a silent node may never be removed.
-- A heartbeat that reaches only some nodes gets the same verdict everywhere, within the limit. Which
-  verdict isn't one of the rules above.
+- Without witnesses, a penalty may never be cleared, and a silent node may never be removed. That can
+  happen within the limit, and NOTES.md has a run in which distant bursts then remove a healthy node.
+- A heartbeat that several of the others miss, but not all, gets the same verdict everywhere, within the
+  limit. Which verdict isn't one of the rules above.
 - The claims' own definitions have to be read, not proved: what a link delivers (bus.stet), lying,
-  two-faced and truthful (conduct.stet), the limit (limit.stet), the messages that a fault hits
-  (faults.stet), and a score's penalty and membership (score.stet). The code that matches them is
+  accusing, two-faced and truthful (conduct.stet), the limit (limit.stet), the messages that a fault
+  hits (faults.stet), and a score's penalty and membership (score.stet). The code that matches them is
   tested against a separate model.
 - The claims are about calls that return. Indexes and arithmetic that aren't proved safe are checked at
   run time, and a huge `--nodes` runs out of memory.
@@ -112,5 +116,6 @@ The argument for a round is in src/round.stet.
   the exit code. Random runs of three to seven nodes, within the limit and beyond it, go through the
   whole command, and have to match a plain model of this page and NOTES.md, character for character.
 - Wider columns and the error messages, by a few examples, and runs of 200 nodes and of 100,000 rounds.
+- The time of a whole round, by one of a thousand nodes whose heartbeats are all lost.
 
 NOTES.md has the open questions.

@@ -118,3 +118,16 @@ test "among three nodes, an accuser keeps a penalty from being cleared" {
   expect node_3_after(3, 20, ["1.3"], ["1 accuses 3"]) == :penalized(1, 0)
   expect node_3_after(4, 3, ["1.3"], ["1 accuses 3"]) == :clear
 }
+
+// This happens within the fault limit, and NOTES.md asks about it.
+test "among three nodes, a flaky one makes another's distant bursts add up" {
+  expect node_3_after(3, 102, ["2.3", "102.3"], ["1 silent every 2"]) == :removed(0)
+  expect node_3_after(4, 102, ["2.3", "102.3"], ["1 silent every 2"]) == :penalized(1, 0)
+}
+
+// This is the price of letting recovered nodes take over, and NOTES.md asks about it.
+test "two removed accusers get their votes back when only two members are heard" {
+  faults: List<Text> = ["1 silent until 2", "2 silent until 2", "1 accuses 3", "2 accuses 3"]
+  expect node_3_after(5, 4, [], faults) == :clear
+  expect node_3_after(5, 4, [], faults + ["5 silent from 3"]) == :removed(0)
+}
