@@ -32,8 +32,8 @@
   --fault '2 accuses 3' --fault '5 silent from 4'`. Without their votes, a cluster that's down to one
   member could never readmit anybody.
 - **Should a node that half of the others never hear be removed?** It isn't, since that fault is never
-  agreed: `--fault '2 silent to 1,3'` costs nothing. If a tie were a fault, one accuser among three nodes
-  would win.
+  agreed: `--fault '2 silent to 1,3'` costs nothing. Calling that tie a fault would remove it, but two
+  false accusers among five nodes would then win as well.
 - **Should a node that was deaf, or has restarted, be sent the others' scores?** It isn't. Every
   fault is put down to a sender, and every node keeps listening and scoring, even while it's removed.
   So scores that have split beyond the fault limit are not repaired.

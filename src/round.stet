@@ -111,7 +111,7 @@ proof fn Round.same_rows_same_verdict(self, a: NodeId, b: NodeId, subject: NodeI
       and casts(@table(a), id, subject, :heard) == casts(@table(b), id, subject, :heard)
   } by {
     @row_says(a, id, subject)
-    @row_says(b, id, subject)
+    @row_says(b, id, subject)  // The bus carried the same to both.
   }
 }
 
