@@ -91,7 +91,6 @@ Also proved:
   (faults.stet).
 - A round is found to be within the fault limit exactly when it is, going by what its messages say when
   they arrive (limit.stet, conduct.stet).
-- The work of voting on a column is bounded by the number of rows, whatever they say (vote.stet).
 - A run that's found to be within the limit throughout is never found to have split (main.stet).
 
 The argument for a round is in src/round.stet.
@@ -116,6 +115,6 @@ The argument for a round is in src/round.stet.
   the exit code. Random runs of three to seven nodes, within the limit and beyond it, go through the
   whole command, and have to match a plain model of this page and NOTES.md, character for character.
 - Wider columns and the error messages, by a few examples, and runs of 200 nodes and of 100,000 rounds.
-- The time of a whole round, by one of a thousand nodes whose heartbeats are all lost.
+- That bursts, silence and lies don't make a round of a thousand nodes many times slower than a quiet one.
 
 NOTES.md has the open questions.

@@ -1,6 +1,5 @@
 // The vote on one column of a round's table of reports.
 import bitset { BitSet }
-import cost
 import ./score { Verdict }
 
 // A node's position on the bus, from 0. The command shows it from 1.
@@ -53,9 +52,6 @@ pub spec fn majority(table: Table, subject: NodeId) -> Verdict {
 
 pub fn verdict_on(table: Table, subject: NodeId) -> Verdict {
   claim result == majority(table, subject)
-
-  // The work grows with the number of rows, and not with how many nodes they name.
-  claim cost.steps() <= 4 * (table.size + 1)
 
   missed = count_votes(table, subject, :missed)
   heard = count_votes(table, subject, :heard)

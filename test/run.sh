@@ -36,9 +36,25 @@ expect_exit 0 "$PROGRAM" --rounds 100000 --remove-at 2 \
 expect_exit 0 "$PROGRAM" --nodes 200 --rounds 3 --fault '200 silent'
 expect_text out 'node 200 removed'
 
-# A round of a thousand nodes takes seconds, even when every report names every node.
-expect_exit 0 timeout 60 "$PROGRAM" --nodes 1000 --rounds 1 --burst 1.1-1.1000
+# A round of a thousand nodes takes about as long as a quiet one, whichever fault fills its reports.
+started=$(date +%s)
+expect_exit 0 timeout 60 "$PROGRAM" --nodes 1000 --rounds 1
+time_limit=$((8 * ($(date +%s) - started + 1)))
+expect_exit 0 timeout "$time_limit" "$PROGRAM" --nodes 1000 --rounds 1 --burst 1.1-1.1000
 [ "$(grep -o '1 x' out | wc -l)" -eq 1000 ]
+
+# Runs that round with a symptom in each of the first so many nodes.
+run_wide_round() {
+  count=$1 symptom=$2
+  set --
+  for node in $(seq "$count"); do set -- "$@" --fault "$node $symptom"; done
+  expect_exit 0 timeout "$time_limit" "$PROGRAM" --nodes 1000 --rounds 1 "$@"
+}
+
+run_wide_round 600 silent
+[ "$(grep -o '1 x' out | wc -l)" -eq 600 ]
+run_wide_round 240 "accuses $(seq -s , 1000)"
+[ "$(grep -o '1 x' out | wc -l)" -eq 0 ]
 
 expect_exit 0 "$PROGRAM" --help
 expect_text out usage
