@@ -40,10 +40,18 @@ pub fn Model.penalty(self, history: [Verdict]) -> Int {
   for at, verdict in history {
     if verdict is :faulty { penalty += 1 }
     needed = if penalty >= @policy.remove_at { @policy.probation } else { @policy.clear_after }
-    if history[..at + 1].last_items(needed).count(past => past is :clean) == needed { penalty = 0 }
+    if @clean_rounds(history[..at + 1], penalty) == needed { penalty = 0 }
   }
 
   penalty
+}
+
+// The clean verdicts that count for a node with this penalty: a member's since its latest faulty
+// one, and a removed node's in a row.
+pub fn Model.clean_rounds(self, history: [Verdict], penalty: Int) -> Int {
+  is_out = penalty >= @policy.remove_at
+  restart = history.find_last_where(past => past is :faulty or is_out and past is :undecided)
+  history[(restart else 0)..].count(past => past is :clean)
 }
 
 pub fn Model.verdicts(

@@ -124,6 +124,49 @@ pub fn a_healthy_node_recovers(
   )
 }
 
+// A member has no penalty after `clear_after` rounds in which everybody hears it before witnesses,
+// whether or not they're in a row. In the rounds among them, either everybody hears it and liars
+// are few, or every report is lost.
+pub fn rounds_without_witnesses_only_delay_clearing(
+  edit cluster: Cluster,
+  buses: [Bus],
+  voter: NodeId,
+  subject: NodeId,
+) -> ProofOnly<Bool> {
+  require 0 <= voter < cluster.nodes.size, 0 <= subject < cluster.nodes.size
+  require every bus in buses { bus.channels.size == cluster.nodes.size }
+
+  claim result
+
+  spec start = cluster.nodes[voter]
+  spec var is_covered = start.scores[subject].is_member()
+  spec var witnessed_rounds = 0
+  for bus in buses {
+    invariant cluster.nodes.size == start.scores.size, cluster.nodes[voter].policy == start.policy
+    invariant if is_covered {
+      match cluster.nodes[voter].scores[subject] {
+        :clear => true
+        :penalized(_, run) =>
+          witnessed_rounds <= run and witnessed_rounds < start.policy.clear_after
+        :removed(_) => false
+      }
+    }
+
+    spec scores = cluster.nodes[voter].scores
+    spec is_heard = bus.channels[subject].is_heard_by_all()
+    spec is_covered =
+      is_covered and (is_heard and has_few_liars(bus, scores) or bus.loses_every_report())
+    spec witnessed_rounds += Int(is_heard and is_witnessed(bus, scores, subject))
+    _ = cluster.run_round(bus)
+  }
+
+  proof_only(
+    if is_covered and witnessed_rounds >= start.policy.clear_after {
+      cluster.nodes[voter].scores[subject] is :clear
+    }
+  )
+}
+
 spec fn is_silent(faults: [Fault], round: Int, node: NodeId) -> Bool {
   any fault in faults {
     fault.node == node and fault.symptom is :silent and fault.is_active(round)

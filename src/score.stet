@@ -93,6 +93,17 @@ pub proof fn readmission_takes_a_full_run(history: [Verdict], policy: Policy) {
   clean_run_is_exact(history[..history.size - 1], policy)
 }
 
+// The clean verdicts since the latest faulty one, whatever undecided rounds fall among them.
+pub spec fn clean_since_fault(history: [Verdict]) -> Int {
+  start = if history.find_last_where(verdict => verdict == :faulty) is some(at) {
+    at + 1
+  } else {
+    0
+  }
+
+  history[start..].count(verdict => verdict == :clean)
+}
+
 // A penalty falls when there has been a full clean stretch, and no sooner. Then all of it goes.
 pub proof fn clearing_takes_a_full_run(history: [Verdict], policy: Policy) {
   require history.size > 0
@@ -102,13 +113,29 @@ pub proof fn clearing_takes_a_full_run(history: [Verdict], policy: Policy) {
 
   require before is :penalized(_, _)
 
-  claim if ends_clean(history, policy.clear_after) {
+  claim if clean_since_fault(history) >= policy.clear_after {
     now == :clear
   } else {
     not now.is_member() or now.penalty() >= before.penalty()
   }
 
   clean_run_is_exact(history[..history.size - 1], policy)
+}
+
+// Faults that each have a full clean stretch since the one before never remove a node.
+pub proof fn distant_glitches_never_add_up(history: [Verdict], policy: Policy) {
+  require every at, verdict in history {
+    if verdict == :faulty and history[..at].has(:faulty) {
+      clean_since_fault(history[..at]) >= policy.clear_after
+    }
+  }
+
+  claim score_of(history, policy).is_member() and score_of(history, policy).penalty() <= 1
+
+  if history.size > 0 {
+    distant_glitches_never_add_up(history[..history.size - 1], policy)
+    clean_run_is_exact(history[..history.size - 1], policy)
+  }
 }
 
 spec fn is_clean_run(history: [Verdict], run: Int) -> Bool {
@@ -118,7 +145,8 @@ spec fn is_clean_run(history: [Verdict], run: Int) -> Bool {
 proof fn clean_run_is_exact(history: [Verdict], policy: Policy) {
   claim match score_of(history, policy) {
     :clear => true
-    :penalized(_, run) => is_clean_run(history, run) and run < policy.clear_after
+    :penalized(_, run) =>
+      history.has(:faulty) and run == clean_since_fault(history) and run < policy.clear_after
     :removed(run) => is_clean_run(history, run) and run < policy.probation
   }
 

@@ -44,7 +44,7 @@ data Standing { penalty: Text, run: Text? }
 
 fn standing(model: Model, history: [Verdict]) -> Standing {
   penalty = model.penalty(history)
-  run = history.size - 1 - (history.find_last_where(verdict => verdict != :clean) else -1)
+  run = model.clean_rounds(history, penalty)
   if penalty == 0 { return Standing { penalty: "0", run: none } }
   if penalty >= model.policy.remove_at {
     Standing { penalty: "out", run: "{run}/{model.policy.probation}" }
