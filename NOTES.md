@@ -11,12 +11,6 @@
 
   So a short burst beside one two-faced node can take a round beyond it. Here the healthy nodes remove
   node 5 in different rounds: `--fault '5 silent' --fault '1 silent to 2 until 1' --burst 1.8-1.9`.
-- **Should an undecided round restart a member's clean stretch?** It does. So when only three nodes still
-  send, a flaky one can keep the others' penalties from ever clearing, even *within* the fault limit.
-  This removes healthy node 1 for three glitches that are 100 rounds apart, and never readmits it:
-  `--nodes 3 --rounds 300 --fault '3 silent every 4' --burst 2.1 --burst 102.1 --burst 202.1`.
-  Pausing the stretch would stop that, but would clear penalties across rounds that nobody vouched for.
-  One false accuser among three can do the same harm, beyond the limit, and pausing wouldn't help there.
 - **May one point remove a node?** No: `--remove-at 1` is refused. The nodes can't tell a burst from a
   first round of silence, so at that threshold one burst could remove them all, against rule 5.
 - **Does rule 5 have to hold against several false accusers?** It doesn't beyond the fault limit, and a
@@ -46,11 +40,15 @@
 1. Within the fault limit, healthy nodes hold identical scores, and remove a unit in the same round.
 2. One false accuser can't penalize a healthy node. Within the fault limit, nor can several.
 3. A node's opinion of itself never counts.
-4. A removed node comes back only after its full probation of clean rounds in a row.
+4. A removed node comes back only after its full probation of clean rounds in a row, with no undecided
+   round among them.
 5. One burst of interference doesn't retire a healthy computer, even beside a false accuser: however
    long, it costs one point at most, and a clean stretch clears that. Beside several accusers who are
    otherwise outvoted, it costs two at most.
 6. A node that stays silent is removed, so long as enough nodes are left to witness it.
+7. A member's penalty is cleared exactly when it has had `--clear-after` clean verdicts since its latest
+   faulty one, whatever undecided rounds fall among them. So glitches with that many clean verdicts
+   between them never add up to a removal.
 
 ## Other rules
 - A node reads its own messages back from the bus, so a report that's lost to everybody doesn't count

@@ -37,10 +37,12 @@ for a closed pipe.
    *Faulty* or *clean* needs a majority of the votes cast, and at least two. Otherwise it's *undecided*.
 3. A faulty round adds a penalty point, and `--remove-at` points (3) remove the node. That has to be
    at least 2, since a burst can cost a healthy node one.
-   `--clear-after` clean rounds in a row (4) clear the whole penalty.
+   `--clear-after` clean rounds (4) since the latest faulty one clear the whole penalty. An undecided
+   round costs no point, and pauses that stretch: it neither counts toward it nor restarts it, however
+   many such rounds there are.
 4. A removed node goes on sending, but its report only counts in a round where fewer than three members'
    reports arrive. `--probation` clean rounds in a row (5) readmit it, with no penalty. An undecided
-   round costs no point, but it restarts either run.
+   round restarts a probation.
 
 ## Faults
 `--nodes` (5) and `--rounds` (20) size the run, and `--burst` and `--fault` can be repeated. With N
@@ -79,11 +81,13 @@ messages and forged reports. Two conditions recur, and each is about a single ro
 | 1. Agreement | While every round keeps the limit, all nodes hold identical scores after each one. So they remove and readmit a unit in the same round. | cluster.stet |
 | 2. False accusers | If liars are few, a node whose heartbeat reached everybody is neither penalized nor removed in that round. Nor, in any round at all, is a node that only one other says it missed, whether that one lies or has a broken receiver. | cluster.stet |
 | 3. Own opinion | What a node says of itself never changes a table's verdict on it. | vote.stet |
-| 4. Probation | A node is readmitted, or has its penalty cleared, exactly when it completes the full run of consecutive clean verdicts. If liars are few, a round in which its heartbeat reaches no other node restarts its probation. | score.stet, runs.stet |
+| 4. Probation | A node is readmitted exactly when it completes the full run of consecutive clean verdicts, with no undecided one among them. If liars are few, a round in which its heartbeat reaches no other node restarts its probation. | score.stet, runs.stet |
 | 5. One burst | While liars are few, each burst costs a member that has no `silent` fault in force at most one point, however long it is, and whoever else is silent or removed. So one burst never removes a node that had no penalty. | runs.stet |
 | 5. One burst among liars | However many nodes lie while a single burst lasts, it costs such a member at most two points, if liars are few in the other rounds. So from the default `--remove-at 3` up, it never removes a node that had no penalty. | runs.stet |
 | 5. Recovery | A node whose heartbeat reaches everybody, and that has witnesses, is a member with no penalty after `--clear-after` such rounds in a row, or after `--probation` if it was out. | runs.stet |
 | 6. Silence | While liars are few and a node's heartbeat reaches no other node, it's out after `--remove-at` rounds with witnesses, in a row or not, and it stays out. | runs.stet |
+| 7. Clearing | A member's penalty is cleared exactly when it has had `--clear-after` clean verdicts since its latest faulty one, whatever undecided rounds fall among them. A node that always has that many between one faulty verdict and the next is never removed, and never has more than one point. | score.stet |
+| 7. Pauses | A member has no penalty after `--clear-after` rounds in which its heartbeat reaches everybody and it has witnesses, in a row or not. In each round among them, either its heartbeat has to reach everybody while liars are few, or every report has to be lost. | runs.stet |
 
 Also proved:
 - Each faulty verdict costs a member one point, and it's removed exactly at the threshold (score.stet).
@@ -100,7 +104,8 @@ The argument for a round is in src/round.stet.
   point in each round. A burst can leave two liars as the only voters, and NOTES.md has a run at
   `--remove-at 2` in which that removes a healthy node.
 - Without witnesses, a penalty may never be cleared, and a silent node may never be removed. That can
-  happen within the limit, and NOTES.md has a run in which distant bursts then remove a healthy node.
+  happen within the limit. Glitches add up, however far apart, if too few rounds between them are voted
+  clean.
 - A heartbeat that several of the others miss, but not all, gets the same verdict everywhere, within the
   limit. Which verdict isn't one of the rules above.
 - The claims' own definitions have to be read, not proved: what a link delivers (bus.stet), lying,

@@ -109,6 +109,13 @@ fn finish_round(edit nodes: List<Node>, bus: Bus, sent: [Report]) -> List<List<V
 
   var verdicts = List<List<Verdict>>()
   for id in 0..sent.size {
+    // The search is slow and unsteady if it has to find these by itself.
+    invariant nodes.size == sent.size, verdicts.size == id
+    invariant every later in id..sent.size { identical(nodes[later], (old nodes)[later]) }
+    invariant every done in 0..id {
+      has_voted((old nodes)[done], nodes[done], delivered(bus, done, sent), verdicts[done])
+    }
+
     verdicts.push(nodes[id].finish_round(bus.reports_at(id, sent)))
   }
 

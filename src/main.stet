@@ -14,9 +14,11 @@ data Options {
   nodes: NodeCount = 5,             // how many nodes share the bus, from 3 up
   rounds: Positive = 20,            // how many rounds to run
   remove_at: RemovalThreshold = 3,  // the penalty that removes a node, from 2 up
-  clear_after: Positive = 4,        // clean rounds in a row that clear a penalty
-  probation: Positive = 5,          // clean rounds in a row that readmit a node
-  bursts: List<Text>,               // interference: ROUND[.SLOT][-ROUND[.SLOT]]
+  // clean rounds since the latest fault that clear a penalty; an undecided round pauses the count
+  clear_after: Positive = 4,
+  // clean rounds in a row that readmit a node; an undecided round restarts the count
+  probation: Positive = 5,
+  bursts: List<Text>,  // interference: ROUND[.SLOT][-ROUND[.SLOT]]
   // 'NODE silent' or 'NODE accuses NODES', then [from ROUND] [until ROUND] [every N] [to NODES]
   faults: List<Text>,
 }

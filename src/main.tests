@@ -281,6 +281,14 @@ test "runs that match the model show every event and every ending" with scenario
   expect output.count("first exceeded") > output.count("first differed")
 }
 
+test "the help says what an undecided round does" with scenarios {
+  with_tool(() => {
+    help = run_command("--help").stdout
+    expect help.contains("clear a penalty; an undecided round pauses the count")
+    expect help.contains("readmit a node; an undecided round restarts the count")
+  })
+}
+
 test "the defaults are those in README.md" with scenarios {
   fault = "--fault '5 silent until 8'"
   defaults = "--nodes 5 --rounds 20 --remove-at 3 --clear-after 4 --probation 5"

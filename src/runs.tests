@@ -119,9 +119,8 @@ test "among three nodes, an accuser keeps a penalty from being cleared" {
   expect node_3_after(4, 3, ["1.3"], ["1 accuses 3"]) == :clear
 }
 
-// This happens within the fault limit, and NOTES.md asks about it.
-test "among three nodes, a flaky one makes another's distant bursts add up" {
-  expect node_3_after(3, 102, ["2.3", "102.3"], ["1 silent every 2"]) == :removed(0)
+test "distant bursts don't add up, even if a flaky node leaves every other round undecided" {
+  expect node_3_after(3, 102, ["2.3", "102.3"], ["1 silent every 2"]) == :penalized(1, 0)
   expect node_3_after(4, 102, ["2.3", "102.3"], ["1 silent every 2"]) == :penalized(1, 0)
 }
 

@@ -9,14 +9,14 @@ pub type RemovalThreshold = Int
 // The thresholds, which every node is given before the first round.
 pub data Policy {
   remove_at: RemovalThreshold,  // the penalty that removes a member
-  clear_after: Positive,        // how many clean rounds in a row clear a penalty
+  clear_after: Positive,        // how many clean rounds since the latest fault clear a penalty
   probation: Positive,          // how many clean rounds in a row readmit a removed node
 }
 
 // What one round's vote found about one node.
 pub type Verdict = clean | faulty | undecided
 
-// `clean_run` counts the clean rounds in a row toward clearing the penalty, or toward readmission.
+// `clean_run` counts a member's clean rounds since its latest fault, or a removed node's in a row.
 pub type Score = clear | penalized(penalty: Positive, clean_run: Run) | removed(clean_run: Run)
 
 pub type Run = Int where it >= 0
@@ -44,7 +44,7 @@ pub fn Score.after(self, verdict: Verdict, policy: Policy) -> Score {
   match verdict {
     :faulty => @after_fault(policy)
     :clean => @after_clean_round(policy)
-    :undecided => @with_run_broken()
+    :undecided => @after_undecided_round()
   }
 }
 
@@ -64,13 +64,9 @@ fn Score.after_clean_round(self, policy: Policy) -> Score {
   }
 }
 
-// A round that nobody can vouch for costs no penalty, but it isn't a clean one either.
-fn Score.with_run_broken(self) -> Score {
-  match self {
-    :clear => :clear
-    :penalized(penalty, _) => :penalized(penalty, 0)
-    :removed(_) => :removed(0)
-  }
+// A round that nobody can vouch for pauses a member's clean stretch, but restarts a probation.
+fn Score.after_undecided_round(self) -> Score {
+  if @is_member() { self } else { :removed(0) }
 }
 
 // The score of a node that has had these verdicts since the first round.

@@ -28,9 +28,12 @@ test "a clean stretch clears the whole penalty" {
   expect play("xx..xx") == :penalized(2, 0)
 }
 
-test "an undecided round costs nothing, and breaks a clean stretch" {
+test "an undecided round costs nothing, and pauses a clean stretch" {
   expect play("???") == :clear
-  expect play("xx.?.") == :penalized(2, 1)
+  expect play("xx???") == :penalized(2, 0)
+  expect play("xx.???") == :penalized(2, 1)
+  expect play("xx.?.") == :clear
+  expect play("x.?x.") == :penalized(2, 1)
 }
 
 test "probation starts again after any round that isn't clean" {
