@@ -233,6 +233,16 @@ test "a wrong command line exits with 2, and prints no chart" with scenarios {
   })
 }
 
+test "more than a thousand nodes are refused, with the limit" with scenarios {
+  nodes = each("1001", "100000", "9223372036854775807", "99999999999999999999")
+  with_tool(() => {
+    // The second mistake stops the run before it takes any memory, should the size get through.
+    refusal = run_command("--nodes {nodes} --rounds 1 --burst 0")
+    expect refusal.exit_code == 2 and refusal.stdout == ""
+    expect refusal.stderr.contains("--nodes") and refusal.stderr.contains("1000")
+  })
+}
+
 test "a threshold that would let one burst remove every node is refused" with scenarios {
   with_tool(() => {
     refusal = run_command("--remove-at 1 --burst 2.1-2.5")
