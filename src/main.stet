@@ -3,11 +3,18 @@
 import cli
 import io
 import system
+import ./bus { Bus }
 import ./chart { Chart }
 import ./cluster { Cluster, NodeCount }
 import ./faults { Burst, Fault, bus_in_round }
+import ./node { Node }
 import ./notation { Mistake, parse_burst, parse_fault }
 import ./score { Policy, Positive, RemovalThreshold }
+
+// Memory grows as the square of the nodes, so no run builds a node or a bus for more than a
+// thousand.
+claim before Node.new(node_count, _) { node_count <= 1000 }
+claim before Bus.new(node_count) { node_count <= 1000 }
 
 // Simulates nodes that vote out a flaky one, and prints their scores.
 data Options {
