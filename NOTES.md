@@ -33,8 +33,6 @@
   So scores that have split beyond the fault limit are not repaired.
 - **Should a false accuser be punished?** It isn't, since SPEC.md only votes on missed messages. It's
   outvoted, and stays a member.
-- **What's the most nodes that a run needs?** SPEC.md doesn't say, so `--nodes` has no useful upper
-  bound, and a huge one runs out of memory.
 
 ## Rules that must always hold
 1. Within the fault limit, healthy nodes hold identical scores, and remove a unit in the same round.

@@ -45,8 +45,9 @@ for a closed pipe.
    round restarts a probation.
 
 ## Faults
-`--nodes` (5) and `--rounds` (20) size the run, and `--burst` and `--fault` can be repeated. With N
-nodes, a round has the heartbeats in slots 1 to N, and the reports in slots N+1 to 2N.
+`--nodes` (5) and `--rounds` (20) size the run, which can have 3 to 1000 nodes. `--burst` and `--fault`
+can be repeated. With N nodes, a round has the heartbeats in slots 1 to N, and the reports in slots N+1
+to 2N.
 
 | Option | Effect |
 |-|-|
@@ -70,7 +71,7 @@ to number three or more, and exceed the lying and two-faced members by two or mo
 lost, four members outvote one liar, and six outvote two.
 
 ## What's proved
-These hold for any number of nodes, any thresholds that the command accepts, and any mix of lost
+These hold for any number of nodes and any thresholds that the command accepts, and any mix of lost
 messages and forged reports. Two conditions recur, and each is about a single round:
 - *Liars are few* if at most one node lies, whatever is lost, or if the round keeps the fault limit. So
   they're always few if only one node has `accuses` faults.
@@ -96,6 +97,7 @@ Also proved:
 - A round is found to be within the fault limit exactly when it is, going by what its messages say when
   they arrive (limit.stet, conduct.stet).
 - A run that's found to be within the limit throughout is never found to have split (main.stet).
+- No command line makes it build a node or a bus for more than 1000 nodes (main.stet).
 
 The argument for a round is in src/round.stet.
 
@@ -113,7 +115,7 @@ The argument for a round is in src/round.stet.
   hits (faults.stet), and a score's penalty and membership (score.stet). The code that matches them is
   tested against a separate model.
 - The claims are about calls that return. Indexes and arithmetic that aren't proved safe are checked at
-  run time, and a huge `--nodes` runs out of memory.
+  run time.
 
 ## What's only tested
 - Reading the command line, passing it to the cluster, printing the chart and the two closing lines, and

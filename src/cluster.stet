@@ -7,9 +7,8 @@ import ./round { Round, is_fair }
 import ./score { Policy, Score, Verdict }
 import ./vote { NodeId, Report }
 
-// With fewer than three, no node has two witnesses. For a Size, the help would say "at least 0".
-pub type NodeCount = Int
-  where it >= 3, "has to be at least 3", Size.of(it) is not none, "is too large"
+// With fewer than three, no node has two witnesses.
+pub type NodeCount = Int where it >= 3, "has to be at least 3", it <= 1000, "has to be at most 1000"
 
 pub type Cluster {
   pub readonly nodes: List<Node>,

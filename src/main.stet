@@ -18,7 +18,7 @@ claim before Bus.new(node_count) { node_count <= 1000 }
 
 // Simulates nodes that vote out a flaky one, and prints their scores.
 data Options {
-  nodes: NodeCount = 5,             // how many nodes share the bus, from 3 up
+  nodes: NodeCount = 5,             // how many nodes share the bus
   rounds: Positive = 20,            // how many rounds to run
   remove_at: RemovalThreshold = 3,  // the penalty that removes a node, from 2 up
   // clean rounds since the latest fault that clear a penalty; an undecided round pauses the count
@@ -98,8 +98,14 @@ fn parse_each<T>(option: Str, texts: [Text], parse: fn(Str) -> T fails Mistake) 
   })
 }
 
+// A number that doesn't fit in an Int is refused before NodeCount can give its limits.
+fn with_node_limit(take e: cli.Error) -> cli.Error {
+  if "{e}" != "--nodes is out of range" { return e }
+  cli.invalid("voteout", "--nodes is out of range: it has to be 3 to 1000")
+}
+
 fn main() -> u8 {
-  options = cli.read<Options>("voteout") catch e { return cli.report(e) }
+  options = cli.read<Options>("voteout") catch e { return cli.report(with_node_limit(e)) }
   (bursts, faults) = (
     parse_each("--burst", options.bursts, text => parse_burst(text, options.nodes)),
     parse_each("--fault", options.faults, text => parse_fault(text, options.nodes)),

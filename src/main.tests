@@ -236,8 +236,7 @@ test "a wrong command line exits with 2, and prints no chart" with scenarios {
 test "more than a thousand nodes are refused, with the limit" with scenarios {
   nodes = each("1001", "100000", "9223372036854775807", "99999999999999999999")
   with_tool(() => {
-    // The second mistake stops the run before it takes any memory, should the size get through.
-    refusal = run_command("--nodes {nodes} --rounds 1 --burst 0")
+    refusal = run_command("--nodes {nodes} --rounds 1")
     expect refusal.exit_code == 2 and refusal.stdout == ""
     expect refusal.stderr.contains("--nodes") and refusal.stderr.contains("1000")
   })
@@ -291,9 +290,10 @@ test "runs that match the model show every event and every ending" with scenario
   expect output.count("first exceeded") > output.count("first differed")
 }
 
-test "the help says what an undecided round does" with scenarios {
+test "the help gives the most nodes, and says what an undecided round does" with scenarios {
   with_tool(() => {
     help = run_command("--help").stdout
+    expect help.contains("share the bus (3 to 1000)")
     expect help.contains("clear a penalty; an undecided round pauses the count")
     expect help.contains("readmit a node; an undecided round restarts the count")
   })
