@@ -36,7 +36,8 @@ for a closed pipe.
 2. Each node puts the reports in a table and votes on each column, leaving out that node's own row.
    *Faulty* or *clean* needs a majority of the votes cast, and at least two. Otherwise it's *undecided*.
 3. A faulty round adds a penalty point, and `--remove-at` points (3) remove the node. That has to be
-   at least 2, since a burst can cost a healthy node one.
+   at least 2, since a burst can cost a healthy node one. Use 3 or more: at 2, several accusers beside a
+   burst can remove a healthy node.
    `--clear-after` clean rounds (4) since the latest faulty one clear the whole penalty. An undecided
    round costs no point, and pauses that stretch: it neither counts toward it nor restarts it, however
    many such rounds there are.
@@ -69,6 +70,22 @@ report of its that arrives is untrue), or is *two-faced* (its messages reach dif
 differently), there may be only one two-faced node. And the truthful members whose reports arrive have
 to number three or more, and exceed the lying and two-faced members by two or more. So if no report is
 lost, four members outvote one liar, and six outvote two.
+
+## What it doesn't protect against
+- Scores that split beyond the limit aren't repaired. A short burst beside one two-faced node can be
+  enough. Here the healthy nodes remove node 5 in different rounds:
+  `--fault '5 silent' --fault '1 silent to 2 until 1' --burst 1.8-1.9`.
+- A burst can leave two accusers as the only voters, in a cluster of any size, and they then win a point
+  on top of the burst's. At `--remove-at 2`, that removes a healthy node:
+  `--nodes 6 --remove-at 2 --fault '1 accuses 3' --fault '2 accuses 3' --burst 1.9-2.3`.
+- Removed nodes vote when fewer than three members' reports arrive, so two removed accusers can then
+  remove a healthy node, beyond the limit: `--fault '1 silent until 3' --fault '2 silent until 3'
+  --fault '1 accuses 3' --fault '2 accuses 3' --fault '5 silent from 4'`.
+- A tie is undecided, so a node that exactly half of the others miss gains no point:
+  `--fault '2 silent to 1,3'`.
+- A false accuser isn't punished. Three nodes can't outvote one, so there it can keep a penalty from
+  clearing, and distant glitches then add up: `--nodes 3 --fault '3 accuses 1' --burst 2.1 --burst 10.1
+  --burst 18.1`.
 
 ## What's proved
 These hold for any number of nodes and any thresholds that the command accepts, and any mix of lost
@@ -103,8 +120,7 @@ The argument for a round is in src/round.stet.
 
 ## Where the proofs stop
 - Beyond the limit, nothing is promised about agreement, and several liars can cost a healthy node a
-  point in each round. A burst can leave two liars as the only voters, and NOTES.md has a run at
-  `--remove-at 2` in which that removes a healthy node.
+  point in each round.
 - Without witnesses, a penalty may never be cleared, and a silent node may never be removed. That can
   happen within the limit. Glitches add up, however far apart, if too few rounds between them are voted
   clean.
@@ -123,5 +139,3 @@ The argument for a round is in src/round.stet.
   whole command, and have to match a plain model of this page and NOTES.md, character for character.
 - Wider columns and the error messages, by a few examples, and runs of 200 nodes and of 100,000 rounds.
 - That bursts, silence and lies don't make a round of a thousand nodes many times slower than a quiet one.
-
-NOTES.md has the open questions.

@@ -84,7 +84,7 @@ fn Model.messages(self, round: Int, sender: Int, receiver: Int) -> Messages {
   }
 }
 
-// The fault limit as NOTES.md words it, for a round that begins with these histories.
+// The fault limit as README.md words it, for a round that begins with these histories.
 pub fn Model.keeps_limit(self, round: Int, histories: [List<Verdict>]) -> Bool {
   var two_faced = List<Int>(), misleading = List<Int>(), truthful = List<Int>()
   for sender in 0..@size {

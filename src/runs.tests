@@ -71,7 +71,7 @@ test "bursts add up only if there's no clean stretch between them" {
   expect node_3_after(5, 3, ["1.3", "3.3"], []) == :removed(0)
 }
 
-// This is where rule 5 stops, and NOTES.md asks about it.
+// This is where rule 5 stops, and why README.md advises a threshold of 3 or more.
 test "two accusers gain a point of their own if a burst destroys every other report" {
   accusers: List<Text> = ["1 accuses 3", "2 accuses 3"]
   expect node_3_after(6, 2, [], accusers) == :clear
@@ -113,7 +113,7 @@ test "a node that is heard by nobody but itself is removed, and stays out" {
   expect node_3_after(node_count, each(2, 9), [], ["3 silent to {others}"]) == :removed(0)
 }
 
-// Three nodes can't outvote a liar, and NOTES.md says what follows.
+// Three nodes can't outvote a liar, and README.md says what follows.
 test "among three nodes, an accuser keeps a penalty from being cleared" {
   expect node_3_after(3, 20, ["1.3"], ["1 accuses 3"]) == :penalized(1, 0)
   expect node_3_after(4, 3, ["1.3"], ["1 accuses 3"]) == :clear
@@ -124,7 +124,7 @@ test "distant bursts don't add up, even if a flaky node leaves every other round
   expect node_3_after(4, 102, ["2.3", "102.3"], ["1 silent every 2"]) == :penalized(1, 0)
 }
 
-// This is the price of letting recovered nodes take over, and NOTES.md asks about it.
+// This is the price of letting recovered nodes take over.
 test "two removed accusers get their votes back when only two members are heard" {
   faults: List<Text> = ["1 silent until 2", "2 silent until 2", "1 accuses 3", "2 accuses 3"]
   expect node_3_after(5, 4, [], faults) == :clear
