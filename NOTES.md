@@ -29,6 +29,7 @@ None.
   clearing.
 - A node reads its own messages back from the bus, so a report that's lost to everybody doesn't count
   for its sender either.
+- Every node keeps listening and scoring, even while it's removed.
 - A lost report costs its sender nothing.
 - A node's `accuses` faults add up when they overlap, and a lost report carries no lie.
 - A report is judged by what it says. So an `accuses` fault is no lie in a round where it happens to be

@@ -69,7 +69,8 @@ Any amount may be lost, so long as all nodes see the same losses. In a round whe
 report of its that arrives is untrue), or is *two-faced* (its messages reach different nodes
 differently), there may be only one two-faced node. And the truthful members whose reports arrive have
 to number three or more, and exceed the lying and two-faced members by two or more. So if no report is
-lost, four members outvote one liar, and six outvote two.
+lost, four members outvote one liar, and six outvote two. A *truthful* node neither lies nor is
+two-faced, and its report reaches everybody.
 
 ## What it doesn't protect against
 - Scores that split beyond the limit aren't repaired. A short burst beside one two-faced node can be
