@@ -31,10 +31,20 @@ pub fn Score.penalty(self) -> Int {
   }
 }
 
-pub fn Score.after(self, verdict: Verdict, policy: Policy) -> Score {
-  // A member is removed exactly when a fault brings its penalty to the threshold.
+// A member that has reached the threshold, and was spared.
+pub fn Score.is_held(self, policy: Policy) -> Bool { @penalty() >= policy.remove_at }
+
+// Whether this verdict is a fault that leaves a member's penalty at the threshold or above.
+pub fn Score.is_due(self, verdict: Verdict, policy: Policy) -> Bool {
+  @is_member() and verdict == :faulty and @penalty() >= policy.remove_at - 1
+}
+
+// `is_spared` only matters to a member that's due.
+pub fn Score.after(self, verdict: Verdict, policy: Policy, is_spared: Bool = false) -> Score {
+  // A member is removed exactly when a fault brings its penalty to the threshold, unless it's
+  // spared.
   claim if @is_member() {
-    result.is_member() == (verdict != :faulty or @penalty() + 1 < policy.remove_at)
+    result.is_member() == (verdict != :faulty or @penalty() + 1 < policy.remove_at or is_spared)
   }
 
   // Until then, each fault costs one point, and nothing else costs any.
@@ -42,18 +52,15 @@ pub fn Score.after(self, verdict: Verdict, policy: Policy) -> Score {
   claim if verdict != :faulty { result.penalty() <= @penalty() }
 
   match verdict {
-    :faulty => @after_fault(policy)
+    :faulty if @is_due(verdict, policy) and not is_spared => :removed(0)
+    :faulty => @after_fault()
     :clean => @after_clean_round(policy)
     :undecided => @after_undecided_round()
   }
 }
 
-fn Score.after_fault(self, policy: Policy) -> Score {
-  if @is_member() and @penalty() < policy.remove_at - 1 {
-    :penalized(@penalty() + 1, 0)
-  } else {
-    :removed(0)
-  }
+fn Score.after_fault(self) -> Score {
+  if @is_member() { :penalized(@penalty() + 1, 0) } else { :removed(0) }
 }
 
 fn Score.after_clean_round(self, policy: Policy) -> Score {
@@ -69,10 +76,12 @@ fn Score.after_undecided_round(self) -> Score {
   if @is_member() { self } else { :removed(0) }
 }
 
-// The score of a node that has had these verdicts since the first round.
-pub spec fn score_of(history: [Verdict], policy: Policy) -> Score {
+// The score of a node that has had these verdicts since the first round, and was spared if it was
+// due in one of the rounds in `spared`.
+pub spec fn score_of(history: [Verdict], spared: [Int], policy: Policy) -> Score {
   latest = history.last() else return :clear
-  score_of(history[..history.size - 1], policy).after(latest, policy)
+  before = score_of(history[..history.size - 1], spared, policy)
+  before.after(latest, policy, is_spared: spared.has(history.size))
 }
 
 // Whether there have been this many rounds, and the latest of them were all clean.
@@ -81,12 +90,12 @@ pub spec fn ends_clean(history: [Verdict], rounds: Int) -> Bool {
 }
 
 // A removed node is readmitted when it has had a full probation of clean rounds, and no sooner.
-pub proof fn readmission_takes_a_full_run(history: [Verdict], policy: Policy) {
-  require history.size > 0, score_of(history[..history.size - 1], policy) is :removed(_)
+pub proof fn readmission_takes_a_full_run(history: [Verdict], spared: [Int], policy: Policy) {
+  require history.size > 0, score_of(history[..history.size - 1], spared, policy) is :removed(_)
 
-  claim score_of(history, policy).is_member() == ends_clean(history, policy.probation)
+  claim score_of(history, spared, policy).is_member() == ends_clean(history, policy.probation)
 
-  clean_run_is_exact(history[..history.size - 1], policy)
+  clean_run_is_exact(history[..history.size - 1], spared, policy)
 }
 
 // The clean verdicts since the latest faulty one, whatever undecided rounds fall among them.
@@ -101,11 +110,11 @@ pub spec fn clean_since_fault(history: [Verdict]) -> Int {
 }
 
 // A penalty falls when there has been a full clean stretch, and no sooner. Then all of it goes.
-pub proof fn clearing_takes_a_full_run(history: [Verdict], policy: Policy) {
+pub proof fn clearing_takes_a_full_run(history: [Verdict], spared: [Int], policy: Policy) {
   require history.size > 0
 
-  spec before = score_of(history[..history.size - 1], policy)
-  spec now = score_of(history, policy)
+  spec before = score_of(history[..history.size - 1], spared, policy)
+  spec now = before.after(history[history.size - 1], policy, is_spared: spared.has(history.size))
 
   require before is :penalized(_, _)
 
@@ -115,22 +124,23 @@ pub proof fn clearing_takes_a_full_run(history: [Verdict], policy: Policy) {
     not now.is_member() or now.penalty() >= before.penalty()
   }
 
-  clean_run_is_exact(history[..history.size - 1], policy)
+  clean_run_is_exact(history[..history.size - 1], spared, policy)
 }
 
 // Faults that each have a full clean stretch since the one before never remove a node.
-pub proof fn distant_glitches_never_add_up(history: [Verdict], policy: Policy) {
+pub proof fn distant_glitches_never_add_up(history: [Verdict], spared: [Int], policy: Policy) {
   require every at, verdict in history {
     if verdict == :faulty and history[..at].has(:faulty) {
       clean_since_fault(history[..at]) >= policy.clear_after
     }
   }
 
-  claim score_of(history, policy).is_member() and score_of(history, policy).penalty() <= 1
+  claim score_of(history, spared, policy).is_member()
+    and score_of(history, spared, policy).penalty() <= 1
 
   if history.size > 0 {
-    distant_glitches_never_add_up(history[..history.size - 1], policy)
-    clean_run_is_exact(history[..history.size - 1], policy)
+    distant_glitches_never_add_up(history[..history.size - 1], spared, policy)
+    clean_run_is_exact(history[..history.size - 1], spared, policy)
   }
 }
 
@@ -138,13 +148,15 @@ spec fn is_clean_run(history: [Verdict], run: Int) -> Bool {
   0 <= run < history.size and ends_clean(history, run) and history[history.size - run - 1] != :clean
 }
 
-proof fn clean_run_is_exact(history: [Verdict], policy: Policy) {
-  claim match score_of(history, policy) {
+proof fn clean_run_is_exact(history: [Verdict], spared: [Int], policy: Policy) {
+  claim match score_of(history, spared, policy) {
     :clear => true
     :penalized(_, run) =>
       history.has(:faulty) and run == clean_since_fault(history) and run < policy.clear_after
     :removed(run) => is_clean_run(history, run) and run < policy.probation
   }
 
-  if history.size > 0 { clean_run_is_exact(history[..history.size - 1], policy) }
+  if history.size > 0 {
+    clean_run_is_exact(history[..history.size - 1], spared, policy)
+  }
 }

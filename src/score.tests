@@ -1,16 +1,17 @@
 const usual = Policy { remove_at: 3, clear_after: 2, probation: 4 }
 
-// Plays a round for each letter: x is faulty, ? is undecided and . is clean.
+// Plays a round for each letter: x is faulty, s is faulty but spared, ? is undecided and . is
+// clean.
 fn play(rounds: Str, policy: Policy = usual) -> Score {
   var score = Score.clear
   for letter in rounds.bytes {
     verdict: Verdict = match letter {
-      'x' => :faulty
+      'x' | 's' => :faulty
       '?' => :undecided
       else => :clean
     }
 
-    score = score.after(verdict, policy)
+    score = score.after(verdict, policy, is_spared: letter == 's')
   }
 
   score
@@ -50,4 +51,21 @@ test "the lowest thresholds forgive one fault, and act on one clean round" {
   expect play("x.", strict) == :clear
   expect play("xx", strict) == :removed(0)
   expect play("xx.", strict) == :clear
+}
+
+test "a spared member is held, and its penalty goes on rising" {
+  expect not play("ss").is_held(usual)
+  expect play("xxs").is_held(usual)
+  expect play("xxsss") == :penalized(5, 0)
+}
+
+test "a held member's penalty pauses and clears like any other" {
+  expect play("xxss.??") == :penalized(4, 1)
+  expect play("xxss.??.") == :clear
+}
+
+test "a held member that's removed serves the whole probation, which sparing doesn't shorten" {
+  expect play("xxss.x") == :removed(0)
+  expect play("xxssx...s...") == :removed(3)
+  expect play("xxssx....") == :clear
 }
