@@ -1,6 +1,7 @@
 // All the nodes, run a round at a time over the simulated bus.
 import ./bus { Bus, delivered }
 import ./conduct { accuser_count }
+import ./floor { has_scored }
 import ./limit { has_few_liars, is_within_limit, keeps_limit }
 import ./node { Node, has_voted, report_of }
 import ./round { Round, is_fair }
@@ -25,6 +26,8 @@ pub type Cluster {
   }
 
 pub fn Cluster.new(node_count: NodeCount, policy: Policy) -> Cluster {
+  require policy.keep <= node_count
+
   claim result.has_kept_limit and result.nodes.size == node_count
   claim every node in result.nodes {
     node.policy == policy and node.scores.all(score => score is :clear)
@@ -43,10 +46,9 @@ pub fn Cluster.run_round(edit self, bus: Bus) -> List<List<Verdict>> {
   // Each node's verdicts are fair, and nothing else moves its scores.
   claim result.size == @nodes.size and every verdicts in result { verdicts.size == @nodes.size }
   claim every id, before in old @nodes {
-    @nodes[id].policy == before.policy and every subject, verdict in result[id] {
-      is_fair(verdict, bus, before.scores, subject)
-        and @nodes[id].scores[subject] == before.scores[subject].after(verdict, before.policy)
-    }
+    @nodes[id].policy == before.policy
+      and has_scored(before.scores, @nodes[id].scores, result[id], before.policy)
+      and every subject, verdict in result[id] { is_fair(verdict, bus, before.scores, subject) }
   }
 
   // One false accuser can't hurt a node whose heartbeat reached everybody, whatever else is lost.

@@ -34,35 +34,53 @@ fn Model.says_missed(self, round: Int, voter: Int, receiver: Int, subject: Int) 
   lies.any(lie => lie.symptom is :accuses(victims) and victims.has(subject))
 }
 
-// The penalty after these verdicts. From `remove_at` up, the node is out.
-pub fn Model.penalty(self, history: [Verdict]) -> Int {
-  var penalty = 0
-  for at, verdict in history {
-    if verdict is :faulty { penalty += 1 }
-    needed = if penalty >= @policy.remove_at { @policy.probation } else { @policy.clear_after }
-    if @clean_rounds(history[..at + 1], penalty) == needed { penalty = 0 }
+// What one round brought a node.
+pub data Entry { verdict: Verdict, was_removed: Bool = false }
+
+pub data Status { penalty: Int = 0, is_out: Bool = false }
+
+pub fn Model.status(self, history: [Entry]) -> Status {
+  var status = Status {}
+  for at, entry in history {
+    if entry.verdict is :faulty { status.penalty += 1 }
+    if entry.was_removed { status.is_out = true }
+    needed = if status.is_out { @policy.probation } else { @policy.clear_after }
+    if clean_rounds(history[..at + 1], status.is_out) == needed { status = Status {} }
   }
 
-  penalty
+  status
 }
 
-// The clean verdicts that count for a node with this penalty: a member's since its latest faulty
-// one, and a removed node's in a row.
-pub fn Model.clean_rounds(self, history: [Verdict], penalty: Int) -> Int {
-  is_out = penalty >= @policy.remove_at
-  restart = history.find_last_where(past => past is :faulty or is_out and past is :undecided)
-  history[(restart else 0)..].count(past => past is :clean)
+// The clean verdicts that count: a member's since its latest faulty one, and a removed node's in a
+// row.
+pub fn clean_rounds(history: [Entry], is_out: Bool) -> Int {
+  restart = history.find_last_where(past => {
+    past.verdict is :faulty or is_out and past.verdict is :undecided
+  })
+
+  history[(restart else 0)..].count(past => past.verdict is :clean)
 }
 
-pub fn Model.verdicts(
-  self,
-  round: Int,
-  receiver: Int,
-  histories: [List<Verdict>],
-) -> List<Verdict> {
+// Adds a round to one node's histories, and then removes due members one by one.
+pub fn Model.record(self, edit histories: List<List<Entry>>, verdicts: [Verdict]) {
+  for id, verdict in verdicts { histories[id].push(Entry { verdict }) }
+  loop {
+    statuses = histories.map(history => @status(history))
+    members = List.filled_by(@size, id => id).filter(id => not statuses[id].is_out)
+    if members.size <= @policy.keep { return }
+    due = members.filter(
+      id => verdicts[id] is :faulty and statuses[id].penalty >= @policy.remove_at
+    )
+    first = due.max_by(id => (statuses[id].penalty, id)) else return
+    latest = histories[first].size - 1
+    histories[first][latest].was_removed = true
+  }
+}
+
+pub fn Model.verdicts(self, round: Int, receiver: Int, histories: [List<Entry>]) -> List<Verdict> {
   ids = List.filled_by(@size, id => id)
   arrived = ids.filter(id => not @is_lost(round, @size + id + 1, receiver))
-  members = arrived.filter(id => @penalty(histories[id]) < @policy.remove_at)
+  members = arrived.filter(id => not @status(histories[id]).is_out)
   voters = if members.size >= 3 { members } else { arrived }
   ids.map(subject => {
     others = voters.filter(voter => voter != subject)
@@ -85,7 +103,7 @@ fn Model.messages(self, round: Int, sender: Int, receiver: Int) -> Messages {
 }
 
 // The fault limit as README.md words it, for a round that begins with these histories.
-pub fn Model.keeps_limit(self, round: Int, histories: [List<Verdict>]) -> Bool {
+pub fn Model.keeps_limit(self, round: Int, histories: [List<Entry>]) -> Bool {
   var two_faced = List<Int>(), misleading = List<Int>(), truthful = List<Int>()
   for sender in 0..@size {
     truth = List.filled_by(@size, subject => @is_lost(round, subject + 1, sender))
@@ -100,8 +118,8 @@ pub fn Model.keeps_limit(self, round: Int, histories: [List<Verdict>]) -> Bool {
   }
 
   if misleading.is_empty() { return true }
-  truthful.retain(id => @penalty(histories[id]) < @policy.remove_at)
-  misleading.retain(id => @penalty(histories[id]) < @policy.remove_at)
+  truthful.retain(id => not @status(histories[id]).is_out)
+  misleading.retain(id => not @status(histories[id]).is_out)
   two_faced.size <= 1 and truthful.size >= 3 and truthful.size - misleading.size >= 2
 }
 
@@ -146,10 +164,31 @@ pub fn random_model(seed: Int) -> Model {
   Model { size, rounds, policy, bursts, faults }
 }
 
+// The same run with a floor, and with more bursts among the heartbeats, so that it's often reached.
+pub fn random_model_with_floor(seed: Int) -> Model {
+  var model = random_model(seed), rng = random.new(~seed)
+  model.policy.keep = rng.between(0, model.size)
+  for _ in 0..rng.below(12) {
+    round = rng.between(1, model.rounds)
+    first = rng.between(1, model.size)
+    model.bursts.push(Burst {
+      first: BusTime { round, slot: first },
+      last: BusTime { round, slot: rng.between(first, model.size) },
+    })
+  }
+
+  model
+}
+
 test "the fault limit, and every node's verdicts and scores, match the model's" (seed: Int) {
-  model = random_model(seed)
+  expect_to_match(random_model(seed))
+}
+
+test "they match it with a floor too" (seed: Int) { expect_to_match(random_model_with_floor(seed)) }
+
+fn expect_to_match(model: Model) {
   var cluster = Cluster(model.size, model.policy)
-  var histories = List.filled(model.size, List.filled(model.size, List<Verdict>()))
+  var histories = List.filled(model.size, List.filled(model.size, List<Entry>()))
   for round in 1..=model.rounds {
     bus = bus_in_round(round, model.size, model.bursts, model.faults)
     expect is_within_limit(bus, cluster.nodes[0].scores) == model.keeps_limit(round, histories[0])
@@ -157,11 +196,11 @@ test "the fault limit, and every node's verdicts and scores, match the model's" 
     verdicts = cluster.run_round(bus)
     for id, node in cluster.nodes {
       expect verdicts[id] == model.verdicts(round, id, histories[id])
+      model.record(edit histories[id], verdicts[id])
       for subject, score in node.scores {
-        histories[id][subject].push(verdicts[id][subject])
-        penalty = model.penalty(histories[id][subject])
-        expect score.is_member() == (penalty < model.policy.remove_at)
-        if score.is_member() { expect score.penalty() == penalty }
+        status = model.status(histories[id][subject])
+        expect score.is_member() == not status.is_out
+        if score.is_member() { expect score.penalty() == status.penalty }
       }
     }
   }

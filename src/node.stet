@@ -2,6 +2,7 @@
 // of the heartbeats that it missed, and votes on the reports that reach it. A node knows nothing
 // but what it receives, and that includes its own messages, which it reads back from the bus.
 import bitset { BitSet }
+import ./floor { has_scored, member_count, scores_after }
 import ./score { Policy, Score, Verdict }
 import ./vote { NodeId, Report, Table, majority, min_witnesses, verdict_on }
 
@@ -12,8 +13,12 @@ pub type Node {
   pub readonly policy: Policy,
   pub readonly scores: List<Score>,  // for every node, itself included
 }
+  // No node ever counts fewer members than it has to keep, whatever it receives.
+  claim member_count(@scores) >= @policy.keep
 
 pub fn Node.new(node_count: Size, policy: Policy) -> Node {
+  require policy.keep <= node_count
+
   Node { policy, scores: List.filled(node_count, Score.clear) }
 }
 
@@ -62,14 +67,12 @@ fn Node.counted_rows(self, received: Table) -> Table {
   if from_members.count(row => row is not none) >= quorum { from_members } else { received }
 }
 
-// Whether a node reached the majority's verdict in each column, and moved each score by it.
+// Whether a node reached the majority's verdict in each column, and moved its scores by them.
 pub spec fn has_voted(before: Node, now: Node, received: Table, verdicts: [Verdict]) -> Bool {
   now.policy == before.policy
-    and now.scores.size == before.scores.size
-    and verdicts.size == before.scores.size
+    and has_scored(before.scores, now.scores, verdicts, before.policy)
     and every subject in 0..verdicts.size {
       verdicts[subject] == majority(counted(before.scores, received), subject)
-        and now.scores[subject] == before.scores[subject].after(verdicts[subject], before.policy)
     }
 }
 
@@ -81,6 +84,6 @@ pub fn Node.finish_round(edit self, received: Table) -> List<Verdict> {
 
   rows = @counted_rows(received)
   verdicts = List.filled_by(rows.size, subject => verdict_on(rows, subject))
-  @scores = List.filled_by(rows.size, subject => @scores[subject].after(verdicts[subject], @policy))
+  @scores = scores_after(@scores, verdicts, @policy)
   verdicts
 }

@@ -8,13 +8,16 @@ import ./bus { Bus }
 import ./cluster { Cluster }
 import ./conduct { liar_count, lies }
 import ./faults { Burst, Fault, bus_in_round, has_injected }
+import ./floor { member_count }
 import ./limit { has_few_liars, is_witnessed }
 import ./node { Node }
 import ./score { Positive }
 import ./vote { NodeId }
 
-// A silent node is out after `remove_at` rounds with witnesses, whether or not they're in a row.
-// And it stays out for as long as it's silent. Liars have to be few in every round.
+// A silent node is out after `remove_at` rounds with witnesses, whether or not they're in a row,
+// unless it's held for want of room: that round, and each later one with witnesses, ended with just
+// `keep` members. Once out, it stays out for as long as it's silent. Liars have to be few in every
+// round.
 pub fn a_silent_node_is_removed(
   edit cluster: Cluster,
   buses: [Bus],
@@ -29,24 +32,33 @@ pub fn a_silent_node_is_removed(
   spec start = cluster.nodes[voter]
   spec var is_covered = true
   spec var witnessed_rounds = 0
+  spec var has_lacked_room = true
   for bus in buses {
     invariant cluster.nodes.size == start.scores.size, cluster.nodes[voter].policy == start.policy
     invariant if is_covered and cluster.nodes[voter].scores[subject].is_member() {
       start.scores[subject].is_member()
         and witnessed_rounds <= cluster.nodes[voter].scores[subject].penalty()
-        and witnessed_rounds < start.policy.remove_at
+        and (witnessed_rounds < start.policy.remove_at or has_lacked_room and start.policy.keep > 0)
     }
 
     spec scores = cluster.nodes[voter].scores
     spec is_covered = is_covered and bus.is_missed_by_others(subject) and has_few_liars(bus, scores)
     spec witnessed_rounds += Int(is_witnessed(bus, scores, subject))
+    spec is_due = is_witnessed(bus, scores, subject) and witnessed_rounds >= start.policy.remove_at
     _ = cluster.run_round(bus)
+    spec has_lacked_room = has_lacked_room
+      and (not is_due or member_count(cluster.nodes[voter].scores) == start.policy.keep)
   }
 
+  spec now = cluster.nodes[voter].scores[subject]
   proof_only(
     if is_covered
         and (witnessed_rounds >= start.policy.remove_at or not start.scores[subject].is_member()) {
-      not cluster.nodes[voter].scores[subject].is_member()
+      not now.is_member()
+        or start.scores[subject].is_member()
+          and start.policy.keep > 0
+          and has_lacked_room
+          and now.penalty() >= start.policy.remove_at
     }
   )
 }

@@ -11,6 +11,7 @@ pub data Policy {
   remove_at: RemovalThreshold,  // the penalty that removes a member
   clear_after: Positive,        // how many clean rounds since the latest fault clear a penalty
   probation: Positive,          // how many clean rounds in a row readmit a removed node
+  keep: Size = 0,               // the fewest members that the cluster may have
 }
 
 // What one round's vote found about one node.

@@ -1,8 +1,7 @@
 // The command line for a model's run, and what README.md says that the command then prints.
 import server/scenarios { CommandResult }
 import ./faults { BusTime, Fault }
-import ./model { Model }
-import ./score { Verdict }
+import ./model { Entry, Model, Status, clean_rounds }
 
 fn numbers(ids: [Int]) -> Text { ids.map(id => "{id + 1}").join(",") }
 
@@ -42,11 +41,11 @@ pub fn command_line(model: Model) -> Text {
 // A node's score after these verdicts, as the chart has it. A clear node has no run to show.
 data Standing { penalty: Text, run: Text? }
 
-fn standing(model: Model, history: [Verdict]) -> Standing {
-  penalty = model.penalty(history)
-  run = model.clean_rounds(history, penalty)
+fn standing(model: Model, history: [Entry]) -> Standing {
+  Status { penalty, is_out } = model.status(history)
+  run = clean_rounds(history, is_out)
   if penalty == 0 { return Standing { penalty: "0", run: none } }
-  if penalty >= model.policy.remove_at {
+  if is_out {
     Standing { penalty: "out", run: "{run}/{model.policy.probation}" }
   } else {
     Standing { penalty: "{penalty}", run: "{run}/{model.policy.clear_after}" }
@@ -54,12 +53,12 @@ fn standing(model: Model, history: [Verdict]) -> Standing {
 }
 
 // One node's line for the latest round: its cells, and its events.
-fn view(model: Model, histories: [List<Verdict>]) -> (Text, List<Text>) {
+fn view(model: Model, histories: [List<Entry>]) -> (Text, List<Text>) {
   var cells = "", events = List<Text>()
   for id, history in histories {
     before = standing(model, history[..history.size - 1]).penalty
     now = standing(model, history)
-    mark = match history[history.size - 1] {
+    mark = match history[history.size - 1].verdict {
       :faulty => "x"
       :undecided => "?"
       :clean => now.run else ""
@@ -78,7 +77,7 @@ fn view(model: Model, histories: [List<Verdict>]) -> (Text, List<Text>) {
   (cells, events)
 }
 
-fn round_lines(model: Model, round: Int, histories: [List<List<Verdict>>]) -> Text {
+fn round_lines(model: Model, round: Int, histories: [List<List<Entry>>]) -> Text {
   views = histories.map(own => view(model, own))
   var lines = ""
   for id, (cells, events) in views {
@@ -96,14 +95,13 @@ fn round_lines(model: Model, round: Int, histories: [List<List<Verdict>>]) -> Te
 // The columns' width here holds for fewer than ten nodes, and thresholds below ten.
 pub fn expected_result(model: Model) -> CommandResult {
   var chart = "round  {List.filled_by(model.size, id => "node {id + 1}").join("   ")}\n"
-  var histories = List.filled(model.size, List.filled(model.size, List<Verdict>()))
+  var histories = List.filled(model.size, List.filled(model.size, List<Entry>()))
   var beyond_limit = List<Int>(), split = List<Int>()
   for round in 1..=model.rounds {
     if not model.keeps_limit(round, histories[0]) { beyond_limit.push(round) }
     for id in 0..model.size {
-      for subject, verdict in model.verdicts(round, id, histories[id]) {
-        histories[id][subject].push(verdict)
-      }
+      verdicts = model.verdicts(round, id, histories[id])
+      model.record(edit histories[id], verdicts)
     }
 
     chart += round_lines(model, round, histories)
