@@ -5,11 +5,12 @@ import ./score { Policy, Score, Verdict }
 pub type Chart { node_count: Size, policy: Policy, round_width: Size, cell_width: Size }
 
 // The widths come from the largest values that can occur, so that lines can be printed as they
-// come.
-pub fn Chart.new(node_count: Size, rounds: Int, policy: Policy) -> Chart {
+// come. With a floor, a held member can gain a point in every round.
+pub fn Chart.new(node_count: Size, rounds: Int, policy: Policy, has_floor: Bool = false) -> Chart {
+  highest_penalty = if has_floor { max(rounds, policy.remove_at) } else { policy.remove_at }
   widest_cells = [
     "node {node_count}",
-    "{policy.remove_at} {policy.clear_after}/{policy.clear_after}",
+    "{highest_penalty} {policy.clear_after}/{policy.clear_after}",
     "out {policy.probation}/{policy.probation}",
   ]
 
@@ -53,7 +54,11 @@ fn Chart.view(self, before: [Score], now: [Score], verdicts: [Verdict]) -> View 
   var view = View { cells: [], events: [] }
   for id, score in now {
     view.cells.push(@cell(score, verdicts[id]))
-    if event(before[id], score) is some(name) { view.events.push("node {id + 1} {name}") }
+    if event(before[id], score) is some(name) {
+      view.events.push("node {id + 1} {name}")
+    } else if score.is_held(@policy) and not before[id].is_held(@policy) {
+      view.events.push("node {id + 1} held")
+    }
   }
 
   view

@@ -17,6 +17,13 @@ test "columns widen for long runs and large thresholds" {
     == "  round  node 1       node 2"
 }
 
+test "with a floor, columns fit a penalty of a point for each round, and never get narrower" {
+  expect Chart(2, 10_000, strict).heading() == "round  node 1   node 2"
+  expect Chart(2, 10_000, strict, has_floor: true).heading() == "round  node 1     node 2"
+  expect Chart(2, 9, Policy { ..strict, remove_at: 10_000 }, has_floor: true).heading()
+    == "round  node 1     node 2"
+}
+
 test "nodes that agree share a line" {
   chart = Chart(3, 20, strict)
   var remover = Node(3, strict), keeper = Node(3, strict)

@@ -25,12 +25,17 @@ data Options {
   clear_after: Positive = 4,
   // clean rounds in a row that readmit a node; an undecided round restarts the count
   probation: Positive = 5,
+  // the fewest members to keep, from 0 to --nodes, whatever the faults; with no room to remove it,
+  // a node is held as a member, even if it's dead
+  keep: Int?,
   bursts: List<Text>,  // interference: ROUND[.SLOT][-ROUND[.SLOT]]
   // 'NODE silent' or 'NODE accuses NODES', then [from ROUND] [until ROUND] [every N] [to NODES]
   faults: List<Text>,
-}
+} where 0 <= (keep else 0) <= nodes, "--keep has to be from 0 to the number of nodes"
 
-Options is cli.Cli { bursts as "--burst TIMES", faults as "--fault FAULT" }
+Options is cli.Cli {
+  keep as "--keep K", bursts as "--burst TIMES", faults as "--fault FAULT"
+}
 
 // The first round in which each thing went wrong, if it did.
 data Outcome { limit_exceeded_in: Int? = none, scores_split_in: Int? = none }
@@ -42,9 +47,10 @@ fn run(options: Options, bursts: [Burst], faults: [Fault]) -> Outcome {
     remove_at: options.remove_at,
     clear_after: options.clear_after,
     probation: options.probation,
+    keep: options.keep else 0,
   }
 
-  chart = Chart(options.nodes, options.rounds, policy)
+  chart = Chart(options.nodes, options.rounds, policy, has_floor: options.keep is not none)
   var cluster = Cluster(options.nodes, policy), outcome = Outcome {}
   Console.print(chart.heading())
   for round in 1..=options.rounds {

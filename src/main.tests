@@ -1,6 +1,6 @@
 // These tests run the real main on a simulated machine.
 import server/scenarios { CommandResult, run_command }
-import ./model { random_model }
+import ./model { random_model, random_model_with_floor }
 import ./transcript { command_line, expected_result }
 
 fn with_tool(scene: fn()) { scenarios.run(main, autostart: false, scene) }
@@ -242,6 +242,18 @@ test "more than a thousand nodes are refused, with the limit" with scenarios {
   })
 }
 
+test "--keep is refused unless it's from 0 to the number of nodes" with scenarios {
+  keep = each("5", "1001", "-1", "99999999999999999999", "1.5", "all", "")
+  with_tool(() => {
+    refusal = run_command("--nodes 4 --keep {keep}")
+    expect refusal.exit_code == 2 and refusal.stdout == "" and refusal.stderr.contains("--keep")
+  })
+}
+
+test "--keep may be every node, whichever option comes first" with scenarios {
+  with_tool(() => { expect run_command("--keep 7 --nodes 7").exit_code == 0 })
+}
+
 test "a threshold that would let one burst remove every node is refused" with scenarios {
   with_tool(() => {
     refusal = run_command("--remove-at 1 --burst 2.1-2.5")
@@ -264,6 +276,13 @@ test "a forged report that is true doesn't break the fault limit" with scenarios
 
 test "the whole output and the exit code match the model's" (seed: Int) with scenarios {
   model = random_model(seed)
+  with_tool(() => {
+    expect run_command(command_line(model)) == expected_result(model)
+  })
+}
+
+test "they match the model's with --keep too" (seed: Int) with scenarios {
+  model = random_model_with_floor(seed)
   with_tool(() => {
     expect run_command(command_line(model)) == expected_result(model)
   })
@@ -296,6 +315,14 @@ test "the help gives the most nodes, and says what an undecided round does" with
     expect help.contains("share the bus (3 to 1000)")
     expect help.contains("clear a penalty; an undecided round pauses the count")
     expect help.contains("readmit a node; an undecided round restarts the count")
+  })
+}
+
+test "the help explains --keep" with scenarios {
+  with_tool(() => {
+    help = run_command("--help").stdout
+    expect help.contains("--keep K") and help.contains("the fewest members to keep, from 0 to")
+    expect help.contains("is held as a member, even if it's dead")
   })
 }
 

@@ -6,7 +6,14 @@ import ./faults { Burst, BusTime, Fault, bus_in_round }
 import ./limit { is_within_limit }
 import ./score { Policy, Verdict }
 
-pub data Model { size: Size, rounds: Int, policy: Policy, bursts: List<Burst>, faults: List<Fault> }
+pub data Model {
+  size: Size,
+  rounds: Int,
+  policy: Policy,
+  bursts: List<Burst>,
+  faults: List<Fault>,
+  has_floor: Bool = false,
+}
 
 fn Model.faults_on(self, round: Int, sender: Int, receiver: Int) -> List<Fault> {
   @faults.filter(fault => {
@@ -167,6 +174,7 @@ pub fn random_model(seed: Int) -> Model {
 // The same run with a floor, and with more bursts among the heartbeats, so that it's often reached.
 pub fn random_model_with_floor(seed: Int) -> Model {
   var model = random_model(seed), rng = random.new(~seed)
+  model.has_floor = true
   model.policy.keep = rng.between(0, model.size)
   for _ in 0..rng.below(12) {
     round = rng.between(1, model.rounds)

@@ -26,6 +26,7 @@ fn fault_text(fault: Fault) -> Text {
 pub fn command_line(model: Model) -> Text {
   var line = "--nodes {model.size} --rounds {model.rounds} --remove-at {model.policy.remove_at}"
   line += " --clear-after {model.policy.clear_after} --probation {model.policy.probation}"
+  if model.has_floor { line += " --keep {model.policy.keep}" }
   for burst in model.bursts {
     line += " --burst {time_text(burst.first)}-{time_text(burst.last)}"
   }
@@ -52,6 +53,11 @@ fn standing(model: Model, history: [Entry]) -> Standing {
   }
 }
 
+fn is_held(model: Model, history: [Entry]) -> Bool {
+  status = model.status(history)
+  not status.is_out and status.penalty >= model.policy.remove_at
+}
+
 // One node's line for the latest round: its cells, and its events.
 fn view(model: Model, histories: [List<Entry>]) -> (Text, List<Text>) {
   var cells = "", events = List<Text>()
@@ -65,6 +71,10 @@ fn view(model: Model, histories: [List<Entry>]) -> (Text, List<Text>) {
     }
 
     cells += "{now.penalty} {mark}".pad_end(9)
+    if is_held(model, history) and not is_held(model, history[..history.size - 1]) {
+      events.push("node {id + 1} held")
+    }
+
     if now.penalty == before { continue }
     if now.penalty == "out" { events.push("node {id + 1} removed") }
     if before == "out" {
@@ -92,7 +102,8 @@ fn round_lines(model: Model, round: Int, histories: [List<List<Entry>>]) -> Text
   lines
 }
 
-// The columns' width here holds for fewer than ten nodes, and thresholds below ten.
+// The columns' width here holds for fewer than ten nodes, thresholds below ten and under 1000
+// rounds.
 pub fn expected_result(model: Model) -> CommandResult {
   var chart = "round  {List.filled_by(model.size, id => "node {id + 1}").join("   ")}\n"
   var histories = List.filled(model.size, List.filled(model.size, List<Entry>()))
