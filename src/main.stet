@@ -4,6 +4,7 @@ import cli
 import io
 import system
 import ./bus { Bus }
+import ./census { Census }
 import ./chart { Chart }
 import ./cluster { Cluster, NodeCount }
 import ./faults { Burst, Fault, bus_in_round }
@@ -37,8 +38,8 @@ Options is cli.Cli {
   keep as "--keep K", bursts as "--burst TIMES", faults as "--fault FAULT"
 }
 
-// The first round in which each thing went wrong, if it did.
-data Outcome { limit_exceeded_in: Int? = none, scores_split_in: Int? = none }
+// The first round in which each thing went wrong, if it did, and with --keep, a census.
+data Outcome { limit_exceeded_in: Int? = none, scores_split_in: Int? = none, census: Census? }
 
 fn run(options: Options, bursts: [Burst], faults: [Fault]) -> Outcome {
   claim if result.limit_exceeded_in is none { result.scores_split_in is none }
@@ -51,7 +52,8 @@ fn run(options: Options, bursts: [Burst], faults: [Fault]) -> Outcome {
   }
 
   chart = Chart(options.nodes, options.rounds, policy, has_floor: options.keep is not none)
-  var cluster = Cluster(options.nodes, policy), outcome = Outcome {}
+  var cluster = Cluster(options.nodes, policy)
+  var outcome = Outcome { census: options.keep.map(_ => Census(options.nodes)) }
   Console.print(chart.heading())
   for round in 1..=options.rounds {
     before = copy cluster.nodes
@@ -81,6 +83,7 @@ fn Outcome.note(edit self, round: Int, cluster: Cluster) {
   is_split = cluster.nodes.any(node => node.scores != cluster.nodes[0].scores)
   if is_split and @scores_split_in is none { @scores_split_in = round }
   if not cluster.has_kept_limit and @limit_exceeded_in is none { @limit_exceeded_in = round }
+  if edit @census is some(census) { census.note(round, cluster.nodes) }
 }
 
 fn Outcome.summary(self) -> Text {
@@ -94,7 +97,11 @@ fn Outcome.summary(self) -> Text {
     none => "All nodes held identical scores throughout."
   }
 
-  "{limit}\n{scores}"
+  if @census is some(census) {
+    "{limit}\n{scores}\n{census.summary()}"
+  } else {
+    "{limit}\n{scores}"
+  }
 }
 
 // Parses each use of an option, and says which one a mistake is in.

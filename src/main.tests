@@ -309,6 +309,23 @@ test "runs that match the model show every event and every ending" with scenario
   expect output.count("first exceeded") > output.count("first differed")
 }
 
+test "runs with --keep that match the model show held nodes, even in split views" with scenarios {
+  var output = ""
+  with_tool(
+    () => for seed in 0..40 {
+      model = random_model_with_floor(seed)
+      result = run_command(command_line(model))
+      expect result == expected_result(model)
+      output += result.stdout
+    }
+  )
+
+  lines = output.lines()
+  expect lines.any(line => line.contains("held") and line.contains("removed"))
+  expect lines.any(line => line.contains("readmitted") and line.contains("removed"))
+  expect lines.any(line => line.contains("held") and line.contains("as seen by"))
+}
+
 test "the help gives the most nodes, and says what an undecided round does" with scenarios {
   with_tool(() => {
     help = run_command("--help").stdout

@@ -185,6 +185,18 @@ pub fn random_model_with_floor(seed: Int) -> Model {
     })
   }
 
+  // A few two-faced nodes at the start split the scores in some runs.
+  for _ in 0..rng.below(4) {
+    model.faults.push(Fault {
+      node: rng.below(model.size),
+      symptom: :silent,
+      first_round: 1,
+      last_round: rng.between(1, 5),
+      period: 1,
+      receivers: some_nodes(edit rng, model.size),
+    })
+  }
+
   model
 }
 

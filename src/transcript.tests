@@ -102,6 +102,26 @@ fn round_lines(model: Model, round: Int, histories: [List<List<Entry>>]) -> Text
   lines
 }
 
+// The lines that --keep adds, from every node's histories at the end of the run.
+fn census_lines(model: Model, histories: [List<List<Entry>>]) -> Text {
+  rounds = List.filled_by(model.rounds, at => at + 1)
+  counts = rounds.flat_map(round => histories.map(own => {
+    (own.count(history => not model.status(history[..round]).is_out), round)
+  }))
+
+  (fewest, first_round) = counts.sorted()[0]
+  var lines = "Fewest members: {fewest}, first in round {first_round}.\n"
+  for id in 0..model.size {
+    out = rounds.count(round => histories.any(own => model.status(own[id][..round]).is_out))
+    held = rounds.count(round => histories.any(own => is_held(model, own[id][..round])))
+    if out + held > 0 {
+      lines += "Node {id + 1}: rounds out {out}, rounds held {held}.\n"
+    }
+  }
+
+  lines
+}
+
 // The columns' width here holds for fewer than ten nodes, thresholds below ten and under 1000
 // rounds.
 pub fn expected_result(model: Model) -> CommandResult {
@@ -130,8 +150,9 @@ pub fn expected_result(model: Model) -> CommandResult {
     none => "All nodes held identical scores throughout."
   }
 
+  census = if model.has_floor { census_lines(model, histories) } else { "" }
   CommandResult {
     exit_code: if split.is_empty() { 0 } else { 1 },
-    stdout: "{chart}\n{limit_line}\n{scores_line}\n",
+    stdout: "{chart}\n{limit_line}\n{scores_line}\n{census}",
   }
 }
