@@ -1,7 +1,7 @@
 // All the nodes, run a round at a time over the simulated bus.
 import ./bus { Bus, delivered }
 import ./conduct { accuser_count }
-import ./floor { has_scored }
+import ./floor { has_scored, member_count, outcome_is_unique }
 import ./limit { has_few_liars, is_within_limit, keeps_limit }
 import ./node { Node, has_voted, report_of }
 import ./round { Round, is_fair }
@@ -51,6 +51,18 @@ pub fn Cluster.run_round(edit self, bus: Bus) -> List<List<Verdict>> {
       and every subject, verdict in result[id] { is_fair(verdict, bus, before.scores, subject) }
   }
 
+  // So each score follows its verdict, unless its member is spared, and then the round ends at the
+  // floor.
+  claim every id, before in old @nodes {
+    every subject, verdict in result[id] {
+      now = @nodes[id].scores[subject]
+      before.scores[subject].leads_to(now, verdict, before.policy)
+        and if now.is_member() and before.scores[subject].is_due(verdict, before.policy) {
+          member_count(@nodes[id].scores) == before.policy.keep
+        }
+    }
+  }
+
   // One false accuser can't hurt a node whose heartbeat reached everybody, whatever else is lost.
   // Within the fault limit, nor can several.
   claim every id, before in old @nodes {
@@ -85,8 +97,17 @@ pub fn Cluster.run_round(edit self, bus: Bus) -> List<List<Verdict>> {
   }
 
   prove every id in 0..sent.size {
-    every subject in 0..sent.size {
-      if has_kept_limit { @nodes[id].scores[subject] == @nodes[0].scores[subject] }
+    if has_kept_limit { @nodes[id].scores == @nodes[0].scores }
+  } by {
+    if has_kept_limit {
+      prove verdicts[id] == verdicts[0]
+      outcome_is_unique(
+        round.scores,
+        @nodes[id].scores,
+        @nodes[0].scores,
+        verdicts[0],
+        @nodes[0].policy,
+      )
     }
   }
 

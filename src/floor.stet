@@ -13,12 +13,11 @@ spec fn goes_before(scores: [Score], a: NodeId, b: NodeId) -> Bool {
 
 // Whether a round with these verdicts took the scores from `before` to `now` by the rules.
 pub spec fn has_scored(before: [Score], now: [Score], verdicts: [Verdict], policy: Policy) -> Bool {
+  opaque
   if now.size != before.size or verdicts.size != before.size { return false }
 
   // Each score follows its verdict, so only a due member is removed.
-  follows = every id in 0..now.size {
-    now[id] == before[id].after(verdicts[id], policy, is_spared: now[id].is_member())
-  }
+  follows = every id in 0..now.size { before[id].leads_to(now[id], verdicts[id], policy) }
 
   // A due member is spared only if the round ends at the floor, and never while one that it should
   // go before is removed.
@@ -43,6 +42,7 @@ pub fn scores_after(scores: [Score], verdicts: [Verdict], policy: Policy) -> Lis
   // Nobody is removed yet, so that this round's readmissions make room.
   var now =
     List.filled_by(scores.size, id => scores[id].after(verdicts[id], policy, is_spared: true))
+  proof count_no_fewer(scores, now)
   var due = due_members(scores, verdicts, policy)
   if due.is_empty() { return now }  // Most rounds end here, which saves time.
 
@@ -50,15 +50,104 @@ pub fn scores_after(scores: [Score], verdicts: [Verdict], policy: Policy) -> Lis
   // doesn't change the order, since every due member gets one.
   due.sort_by(id => (-scores[id].penalty(), -id))
   room = now.count(score => score.is_member()) - policy.keep
-  for id in due.first_items(room) { now[id] = :removed(0) }
+  prove every id in due {
+    0 <= id < scores.size and scores[id].is_due(verdicts[id], policy)
+  }
+
+  prove every id in 0..scores.size {
+    if scores[id].is_due(verdicts[id], policy) { due.has(id) }
+  }
+
+  prove due.all_distinct(id => id)
+  prove every a in 0..due.size {
+    every b in a + 1..due.size { goes_before(scores, due[a], due[b]) }
+  }
+
+  spec all_spared = now
+  for at, id in due.first_items(room) {
+    invariant now.size == scores.size, member_count(now) == member_count(all_spared) - at
+    invariant every other in 0..now.size {
+      now[other] == if due[..at].has(other) { Score.removed(0) } else { all_spared[other] }
+    }
+
+    now[id] = :removed(0)
+  }
+
   now
 }
 
 fn due_members(scores: [Score], verdicts: [Verdict], policy: Policy) -> List<NodeId> {
+  proved require verdicts.size == scores.size
+
+  claim result.all_distinct(id => id)
+  claim every id: NodeId {
+    result.has(id) == (0 <= id < scores.size and scores[id].is_due(verdicts[id], policy))
+  }
+
   var due = List<NodeId>()
   for id, score in scores {
+    invariant due.all_distinct(other => other)
+    invariant every other: NodeId {
+      due.has(other) == (0 <= other < id and scores[other].is_due(verdicts[other], policy))
+    }
+
     if score.is_due(verdicts[id], policy) { due.push(id) }
   }
 
   due
+}
+
+// The rules leave a round just one outcome, so nodes that agree on its verdicts remove the same
+// members.
+pub proof fn outcome_is_unique(
+  before: [Score],
+  a: [Score],
+  b: [Score],
+  verdicts: [Verdict],
+  policy: Policy,
+) {
+  require has_scored(before, a, verdicts, policy), has_scored(before, b, verdicts, policy)
+
+  claim a == b
+
+  prove every id in 0..before.size { a[id].is_member() == b[id].is_member() } by {
+    spares_no_more(before, a, b, verdicts, policy, id)
+    spares_no_more(before, b, a, verdicts, policy, id)
+  }
+}
+
+// If only `a` spared this node, `b` would have removed all that `a` did and one more. But `a` is at
+// the floor, so `b` would be below it.
+proof fn spares_no_more(
+  before: [Score],
+  a: [Score],
+  b: [Score],
+  verdicts: [Verdict],
+  policy: Policy,
+  id: NodeId,
+) {
+  require has_scored(before, a, verdicts, policy), has_scored(before, b, verdicts, policy)
+  require 0 <= id < before.size
+
+  claim if a[id].is_member() { b[id].is_member() }
+
+  if a[id].is_member() and not b[id].is_member() {
+    prove before[id].is_due(verdicts[id], policy)
+    prove every other in 0..before.size {
+      if b[other].is_member() { a[other].is_member() }
+    }
+
+    count_no_fewer(b.with_item_at(id, a[id]), a)
+  }
+}
+
+proof fn count_no_fewer(before: [Score], now: [Score]) {
+  require now.size == before.size
+  require every id, score in before {
+    if score.is_member() { now[id].is_member() }
+  }
+
+  claim member_count(now) >= member_count(before)
+
+  if now.size > 0 { count_no_fewer(before[..now.size - 1], now[..now.size - 1]) }
 }

@@ -10,8 +10,8 @@ import ./conduct { liar_count, lies }
 import ./faults { Burst, Fault, bus_in_round, has_injected }
 import ./floor { member_count }
 import ./limit { has_few_liars, is_witnessed }
-import ./node { Node }
-import ./score { Positive }
+import ./round { is_fair }
+import ./score { Policy, Positive, Score, Verdict }
 import ./vote { NodeId }
 
 // A silent node is out after `remove_at` rounds with witnesses, whether or not they're in a row,
@@ -38,14 +38,16 @@ pub fn a_silent_node_is_removed(
     invariant if is_covered and cluster.nodes[voter].scores[subject].is_member() {
       start.scores[subject].is_member()
         and witnessed_rounds <= cluster.nodes[voter].scores[subject].penalty()
-        and (witnessed_rounds < start.policy.remove_at or has_lacked_room and start.policy.keep > 0)
+        and has_lacked_room
+        and (witnessed_rounds < start.policy.remove_at or start.policy.keep > 0)
     }
 
     spec scores = cluster.nodes[voter].scores
     spec is_covered = is_covered and bus.is_missed_by_others(subject) and has_few_liars(bus, scores)
     spec witnessed_rounds += Int(is_witnessed(bus, scores, subject))
     spec is_due = is_witnessed(bus, scores, subject) and witnessed_rounds >= start.policy.remove_at
-    _ = cluster.run_round(bus)
+    verdicts = cluster.run_round(bus)
+    proof silence_is_never_clean(verdicts[voter][subject], bus, scores, subject)
     spec has_lacked_room = has_lacked_room
       and (not is_due or member_count(cluster.nodes[voter].scores) == start.policy.keep)
   }
@@ -61,6 +63,14 @@ pub fn a_silent_node_is_removed(
           and now.penalty() >= start.policy.remove_at
     }
   )
+}
+
+proof fn silence_is_never_clean(verdict: Verdict, bus: Bus, scores: [Score], subject: NodeId) {
+  require bus.has(subject), is_fair(verdict, bus, scores, subject)
+
+  claim if bus.is_missed_by_others(subject) and has_few_liars(bus, scores) {
+    verdict != :clean and (verdict == :faulty or not is_witnessed(bus, scores, subject))
+  }
 }
 
 // A removed node that's silent in the first of these rounds needs `probation` more to come back,
@@ -208,11 +218,12 @@ pub fn a_burst_costs_at_most_one_point(
   spec start = cluster.nodes[voter]
   spec var is_covered = start.scores[subject].is_member()
   for round in first_round..end {
+    invariant cluster.nodes.size == start.scores.size, cluster.nodes[voter].policy == start.policy
     invariant if is_covered {
       has_gained_at_most(
-        start,
-        cluster.nodes[voter],
-        subject,
+        start.scores[subject],
+        cluster.nodes[voter].scores[subject],
+        start.policy,
         bursts_ending_in(bursts, first_round, round),
       )
     }
@@ -230,7 +241,7 @@ pub fn a_burst_costs_at_most_one_point(
   spec now = cluster.nodes[voter]
   proof_only(
     if is_covered {
-      has_gained_at_most(start, now, subject, burst_count)
+      has_gained_at_most(start.scores[subject], now.scores[subject], start.policy, burst_count)
         // So at any threshold, one burst never removes a node that had no penalty.
         and if burst_count <= 1 and start.scores[subject] is :clear {
           now.scores[subject].is_member()
@@ -258,11 +269,12 @@ pub fn a_burst_among_liars_costs_at_most_two_points(
   spec start = cluster.nodes[voter]
   spec var is_covered = start.scores[subject].is_member()
   for round in first_round..end {
+    invariant cluster.nodes.size == start.scores.size, cluster.nodes[voter].policy == start.policy
     invariant if is_covered {
       has_gained_at_most(
-        start,
-        cluster.nodes[voter],
-        subject,
+        start.scores[subject],
+        cluster.nodes[voter].scores[subject],
+        start.policy,
         Int(burst.first.round < round) + Int(burst.last.round < round),
       )
     }
@@ -277,20 +289,23 @@ pub fn a_burst_among_liars_costs_at_most_two_points(
     _ = cluster.run_round(bus)
   }
 
-  proof_only(if is_covered { has_gained_at_most(start, cluster.nodes[voter], subject, 2) })
+  proof_only(
+    if is_covered {
+      has_gained_at_most(
+        start.scores[subject],
+        cluster.nodes[voter].scores[subject],
+        start.policy,
+        2,
+      )
+    }
+  )
 }
 
-// The subject's penalty has risen by this much at most, and it's a member unless that would be
+// A node's penalty has risen by this much at most, and it's a member unless that would be
 // enough to remove it.
-spec fn has_gained_at_most(start: Node, now: Node, subject: NodeId, points: Int) -> Bool {
-  require 0 <= subject < start.scores.size, now.scores.size == start.scores.size
-
-  most = start.scores[subject].penalty() + points
-  if now.scores[subject].is_member() {
-    now.scores[subject].penalty() <= most
-  } else {
-    most >= start.policy.remove_at
-  }
+spec fn has_gained_at_most(start: Score, now: Score, policy: Policy, points: Int) -> Bool {
+  most = start.penalty() + points
+  if now.is_member() { now.penalty() <= most } else { most >= policy.remove_at }
 }
 
 // A burst that takes a heartbeat and runs on into the next round takes all the reports of it too.

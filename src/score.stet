@@ -37,6 +37,8 @@ pub fn Score.is_held(self, policy: Policy) -> Bool { @penalty() >= policy.remove
 
 // Whether this verdict is a fault that leaves a member's penalty at the threshold or above.
 pub fn Score.is_due(self, verdict: Verdict, policy: Policy) -> Bool {
+  claim result == (@is_member() and verdict == :faulty and @penalty() + 1 >= policy.remove_at)
+
   @is_member() and verdict == :faulty and @penalty() >= policy.remove_at - 1
 }
 
@@ -75,6 +77,32 @@ fn Score.after_clean_round(self, policy: Policy) -> Score {
 // A round that nobody can vouch for pauses a member's clean stretch, but restarts a probation.
 fn Score.after_undecided_round(self) -> Score {
   if @is_member() { self } else { :removed(0) }
+}
+
+// Whether the verdict can take this score to `next`. It's `after`, spared or not, with a sum that
+// can't overflow: a held member's penalty has no bound, so a proof can't tell that `after` returns.
+pub spec fn Score.leads_to(self, next: Score, verdict: Verdict, policy: Policy) -> Bool {
+  match verdict {
+    :faulty => match next {
+      :clear => false
+      :penalized(penalty, run) => @is_member() and penalty == @penalty() + 1 and run == 0
+      :removed(run) => run == 0 and (@is_due(verdict, policy) or not @is_member())
+    }
+    :clean => next == @after_clean_round(policy)
+    :undecided => next == @after_undecided_round()
+  }
+}
+
+// So what's proved below of `after` holds for every score in a cluster.
+pub proof fn leads_only_where_after_does(
+  score: Score,
+  next: Score,
+  verdict: Verdict,
+  policy: Policy,
+) {
+  require score.leads_to(next, verdict, policy)
+
+  claim next == score.after(verdict, policy, is_spared: next.is_member())
 }
 
 // The score of a node that has had these verdicts since the first round, and was spared if it was
