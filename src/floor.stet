@@ -50,6 +50,8 @@ pub fn scores_after(scores: [Score], verdicts: [Verdict], policy: Policy) -> Lis
   // doesn't change the order, since every due member gets one.
   due.sort_by(id => (-scores[id].penalty(), -id))
   room = now.count(score => score.is_member()) - policy.keep
+
+  // The sorted list has each due member once, in the order of their going.
   prove every id in due {
     0 <= id < scores.size and scores[id].is_due(verdicts[id], policy)
   }
@@ -86,11 +88,6 @@ fn due_members(scores: [Score], verdicts: [Verdict], policy: Policy) -> List<Nod
 
   var due = List<NodeId>()
   for id, score in scores {
-    invariant due.all_distinct(other => other)
-    invariant every other: NodeId {
-      due.has(other) == (0 <= other < id and scores[other].is_due(verdicts[other], policy))
-    }
-
     if score.is_due(verdicts[id], policy) { due.push(id) }
   }
 
@@ -110,6 +107,7 @@ pub proof fn outcome_is_unique(
 
   claim a == b
 
+  // The prover can do without the lemma, but it's the reason why this holds.
   prove every id in 0..before.size { a[id].is_member() == b[id].is_member() } by {
     spares_no_more(before, a, b, verdicts, policy, id)
     spares_no_more(before, b, a, verdicts, policy, id)

@@ -34,7 +34,6 @@ pub fn a_silent_node_is_removed(
   spec var witnessed_rounds = 0
   spec var has_lacked_room = true
   for bus in buses {
-    invariant cluster.nodes.size == start.scores.size, cluster.nodes[voter].policy == start.policy
     invariant if is_covered and cluster.nodes[voter].scores[subject].is_member() {
       start.scores[subject].is_member()
         and witnessed_rounds <= cluster.nodes[voter].scores[subject].penalty()
@@ -135,10 +134,13 @@ pub fn a_healthy_node_recovers(
       }
     }
 
-    spec is_covered = is_covered
-      and bus.channels[subject].is_heard_by_all()
-      and is_witnessed(bus, cluster.nodes[voter].scores, subject)
-    _ = cluster.run_round(bus)
+    spec scores = cluster.nodes[voter].scores
+    spec is_covered =
+      is_covered and bus.channels[subject].is_heard_by_all() and is_witnessed(bus, scores, subject)
+    verdicts = cluster.run_round(bus)
+
+    // Without this step the search is slow.
+    proof health_is_never_faulty(verdicts[voter][subject], bus, scores, subject)
   }
 
   proof_only(
@@ -179,7 +181,10 @@ pub fn rounds_without_witnesses_only_delay_clearing(
     spec is_covered =
       is_covered and (is_heard and has_few_liars(bus, scores) or bus.loses_every_report())
     spec witnessed_rounds += Int(is_heard and is_witnessed(bus, scores, subject))
-    _ = cluster.run_round(bus)
+    verdicts = cluster.run_round(bus)
+
+    // Without this step the search is slow.
+    proof health_is_never_faulty(verdicts[voter][subject], bus, scores, subject)
   }
 
   proof_only(
@@ -187,6 +192,14 @@ pub fn rounds_without_witnesses_only_delay_clearing(
       cluster.nodes[voter].scores[subject] is :clear
     }
   )
+}
+
+proof fn health_is_never_faulty(verdict: Verdict, bus: Bus, scores: [Score], subject: NodeId) {
+  require bus.has(subject), is_fair(verdict, bus, scores, subject)
+
+  claim if bus.channels[subject].is_heard_by_all() and has_few_liars(bus, scores) {
+    verdict != :faulty and (verdict == :clean or not is_witnessed(bus, scores, subject))
+  }
 }
 
 spec fn is_silent(faults: [Fault], round: Int, node: NodeId) -> Bool {
