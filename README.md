@@ -35,15 +35,54 @@ for a closed pipe.
 1. Every node broadcasts a heartbeat, and then a report of the heartbeats that it missed.
 2. Each node puts the reports in a table and votes on each column, leaving out that node's own row.
    *Faulty* or *clean* needs a majority of the votes cast, and at least two. Otherwise it's *undecided*.
-3. A faulty round adds a penalty point, and `--remove-at` points (3) remove the node. That has to be
-   at least 2, since a burst can cost a healthy node one. Use 3 or more: at 2, several accusers beside a
-   burst can remove a healthy node.
+3. A faulty round adds a penalty point, and `--remove-at` points (3) remove the node, unless `--keep`
+   leaves no room. The threshold has to be at least 2, since a burst can cost a healthy node one. Use 3
+   or more: at 2, several accusers beside a burst can remove a healthy node.
    `--clear-after` clean rounds (4) since the latest faulty one clear the whole penalty. An undecided
    round costs no point, and pauses that stretch: it neither counts toward it nor restarts it, however
    many such rounds there are.
 4. A removed node goes on sending, but its report only counts in a round where fewer than three members'
    reports arrive. `--probation` clean rounds in a row (5) readmit it, with no penalty. An undecided
    round restarts a probation.
+
+## Keeping a minimum of members
+`--keep K` is the fewest members that the cluster may have, from 0 to the number of nodes. Each node
+applies it by itself, to its own scores. Here node 2 dies, but has to stay until node 5 is back:
+
+    $ tmp/main --rounds 8 --keep 4 --fault '5 silent until 3' --fault '2 silent from 2'
+    round  node 1   node 2   node 3   node 4   node 5
+        1  0        0        0        0        1 x
+        2  0        1 x      0        0        2 x
+        3  0        2 x      0        0        out x    node 5 removed
+        4  0        3 x      0        0        out 1/5  node 2 held
+        5  0        4 x      0        0        out 2/5
+        6  0        5 x      0        0        out 3/5
+        7  0        6 x      0        0        out 4/5
+        8  0        out x    0        0        0        node 2 removed; node 5 readmitted
+
+    Every round was within the fault limit.
+    All nodes held identical scores throughout.
+    Fewest members: 4, first in round 3.
+    Node 2: rounds out 1, rounds held 4.
+    Node 5: rounds out 5, rounds held 0.
+
+- A member is *due* in a round if it's voted faulty, and its penalty is then `--remove-at` or more.
+- A round's readmissions come first. Then due members are removed one by one, while more than K remain.
+  The highest penalty goes first, and among equals the highest node number.
+- A member whose penalty is `--remove-at` or more is *held*. Its report counts, it counts for the fault
+  limit, and its penalty rises, pauses and clears like any other.
+- Room alone doesn't remove a held node. It goes only in a round in which it's due, so one that has
+  recovered can stay. Probation is the same for it, and is never shortened to make room.
+
+The last lines count how things stand at the end of each round, with a line for each node that was ever
+out or held. If scores differ, the fewest is taken over every node's view, and a round counts as out, or
+as held, if any node sees it so. `--keep 0` holds nobody, but prints these lines, for comparison. With
+`--keep`, columns are wide enough for a penalty as high as `--rounds`.
+
+**The price: a held member may be dead, so K members needn't be K working computers.** In rounds 4 to 7
+above, one of the four members is dead. A held liar also keeps its vote, so this run exceeds the fault
+limit, which it keeps with `--keep 0`: `--rounds 8 --keep 5 --fault '1 silent until 3'
+--fault '2 silent until 3' --fault '1 accuses 3' --fault '2 accuses 3'`.
 
 ## Faults
 `--nodes` (5) and `--rounds` (20) size the run, which can have 3 to 1000 nodes. `--burst` and `--fault`
@@ -89,27 +128,30 @@ two-faced, and its report reaches everybody.
   --burst 18.1`.
 
 ## What's proved
-These hold for any number of nodes and any thresholds that the command accepts, and any mix of lost
-messages and forged reports. Two conditions recur, and each is about a single round:
+These hold for any number of nodes, any thresholds and any `--keep` that the command accepts, and any mix
+of lost messages and forged reports. Two conditions recur, and each is about a single round:
 - *Liars are few* if at most one node lies, whatever is lost, or if the round keeps the fault limit. So
   they're always few if only one node has `accuses` faults.
 - A node *has witnesses* if the round keeps the limit, and two other nodes are truthful.
 
 | Rule in NOTES.md | What's proved | Claims in src/ |
 |-|-|-|
-| 1. Agreement | While every round keeps the limit, all nodes hold identical scores after each one. So they remove and readmit a unit in the same round. | cluster.stet |
+| 1. Agreement | While every round keeps the limit, all nodes hold identical scores after each one. So they hold, remove and readmit a unit in the same round. | cluster.stet |
 | 2. False accusers | If liars are few, a node whose heartbeat reached everybody is neither penalized nor removed in that round. Nor, in any round at all, is a node that only one other says it missed, whether that one lies or has a broken receiver. | cluster.stet |
 | 3. Own opinion | What a node says of itself never changes a table's verdict on it. | vote.stet |
 | 4. Probation | A node is readmitted exactly when it completes the full run of consecutive clean verdicts, with no undecided one among them. If liars are few, a round in which its heartbeat reaches no other node restarts its probation. | score.stet, runs.stet |
 | 5. One burst | While liars are few, each burst costs a member that has no `silent` fault in force at most one point, however long it is, and whoever else is silent or removed. So one burst never removes a node that had no penalty. | runs.stet |
 | 5. One burst among liars | However many nodes lie while a single burst lasts, it costs such a member at most two points, if liars are few in the other rounds. So from the default `--remove-at 3` up, it never removes a node that had no penalty. | runs.stet |
 | 5. Recovery | A node whose heartbeat reaches everybody, and that has witnesses, is a member with no penalty after `--clear-after` such rounds in a row, or after `--probation` if it was out. | runs.stet |
-| 6. Silence | While liars are few and a node's heartbeat reaches no other node, it's out after `--remove-at` rounds with witnesses, in a row or not, and it stays out. | runs.stet |
+| 6. Silence | While liars are few and a node's heartbeat reaches no other node, it's out after `--remove-at` rounds with witnesses, in a row or not, and it stays out. With `--keep` 1 or more it may be held instead, but only if that round and each later one with witnesses ended with exactly K members. | runs.stet |
 | 7. Clearing | A member's penalty is cleared exactly when it has had `--clear-after` clean verdicts since its latest faulty one, whatever undecided rounds fall among them. A node that always has that many between one faulty verdict and the next is never removed, and never has more than one point. | score.stet |
 | 7. Pauses | A member has no penalty after `--clear-after` rounds in which its heartbeat reaches everybody and it has witnesses, in a row or not. In each round among them, either its heartbeat has to reach everybody while liars are few, or every report has to be lost. | runs.stet |
+| 8. The floor | No node ever counts fewer than K members, within the fault limit or beyond it. | node.stet |
+| 9. Sparing | Only a due member is removed. One is spared only in a round that ends with exactly K members, and never while one with a lower penalty is removed, or with the same penalty and a lower number. | floor.stet, cluster.stet |
 
 Also proved:
-- Each faulty verdict costs a member one point, and it's removed exactly at the threshold (score.stet).
+- Each faulty verdict costs a member one point, and it's removed exactly when that leaves it at the
+  threshold or above, unless it's spared (score.stet).
 - Once they're parsed, bursts and faults lose and forge just the messages that Faults describes
   (faults.stet).
 - A round is found to be within the fault limit exactly when it is, going by what its messages say when
@@ -129,14 +171,16 @@ The argument for a round is in src/round.stet.
   limit. Which verdict isn't one of the rules above.
 - The claims' own definitions have to be read, not proved: what a link delivers (bus.stet), lying,
   accusing, two-faced and truthful (conduct.stet), the limit (limit.stet), the messages that a fault
-  hits (faults.stet), and a score's penalty and membership (score.stet). The code that matches them is
-  tested against a separate model.
+  hits (faults.stet), a score's penalty and membership (score.stet), and a round's removals (floor.stet).
+  The code that matches them is tested against a separate model.
 - The claims are about calls that return. Indexes and arithmetic that aren't proved safe are checked at
   run time.
 
 ## What's only tested
-- Reading the command line, passing it to the cluster, printing the chart and the two closing lines, and
-  the exit code. Random runs of three to seven nodes, within the limit and beyond it, go through the
-  whole command, and have to match a plain model of this page and NOTES.md, character for character.
+- Reading the command line, passing it to the cluster, printing the chart and the closing lines, the
+  counts that `--keep` adds to them, and the exit code. Random runs of three to seven nodes, with and
+  without `--keep`, within the limit and beyond it, go through the whole command, and have to match a
+  plain model of this page and NOTES.md, character for character.
 - Wider columns and the error messages, by a few examples, and runs of 200 nodes and of 100,000 rounds.
+  With `--keep`, a run in which a thousand nodes are due at once.
 - That bursts, silence and lies don't make a round of a thousand nodes many times slower than a quiet one.

@@ -532,3 +532,16 @@ test "when scores split, each node keeps its own floor, and any view counts" wit
     exit_code: 1,
   )
 }
+
+// This is the price that README.md gives.
+test "held liars keep their votes, and count against the fault limit" with scenarios {
+  liars = "--rounds 8 --fault '1 silent until 3' --fault '2 silent until 3'"
+    + " --fault '1 accuses 3' --fault '2 accuses 3'"
+  with_tool(() => {
+    expect run_command("{liars} --keep 0").stdout.contains(all_well)
+
+    held = run_command("{liars} --keep 5").stdout
+    expect held.contains("    4  3 1/4    3 1/4    0 ?      0        0\n")
+    expect held.contains("The fault limit was first exceeded in round 4.")
+  })
+}
