@@ -1,7 +1,9 @@
 # Notes
 
 ## Open questions
-None.
+- What should `--critical` do with `--remove-at 2`? Half of that is 1, so one burst would retire a healthy
+  critical node, against rule 5. The two are refused together for now, as `--remove-at 1` is. The other
+  way to keep rule 5 is to accept them with a threshold of 2, but `--critical` would then do nothing.
 
 ## Rules that must always hold
 1. Within the fault limit, all nodes hold identical scores, and hold or remove a unit in the same round.
@@ -18,14 +20,17 @@ None.
    faulty one, whatever undecided rounds fall among them. So glitches with that many clean verdicts
    between them never add up to a removal.
 8. No node ever counts fewer than `--keep` members, whatever the faults, even beyond the fault limit.
-9. A member is due in a round if it's voted faulty in it, and its penalty is then `--remove-at` or more.
+9. A member is due in a round if it's voted faulty in it, and its penalty is then its own threshold or more.
    Only a due member is removed. One is spared only in a round that ends with exactly `--keep` members,
    and never while one with a lower penalty is removed.
+10. A node's threshold is `--remove-at`, or half of that, rounded up, if it's critical. It's the same at
+    every node and for the whole run. No member is removed or held while its penalty is below it.
 
 ## Other rules
 - The fault limit is the one that README.md states. Scores that split beyond it aren't repaired.
-- `--remove-at 1` is refused, and 2 is allowed, though at 2 several accusers beside a burst can remove a
-  healthy node.
+- A threshold of 1 is refused: that's `--remove-at 1`, or `--remove-at 2` with `--critical`. A threshold
+  of 2 is allowed, though several accusers beside a burst can then remove a healthy node. A critical node
+  has that threshold at `--remove-at` 3, the default, and 4.
 - Removed nodes vote when fewer than three members' reports arrive, so that recovered nodes can take
   over from the last members.
 - A tie is undecided, however often it happens, so a node that exactly half of the others miss gains no
@@ -41,8 +46,9 @@ None.
   true, and naming the same nodes in another order, or twice, isn't two-faced.
 - A burst or a fault that begins after the last round is accepted, and has no effect.
 - Each node applies `--keep` by itself, to its own scores. A round's readmissions make room in that same
-  round. Due members then go by highest penalty, and among equals by highest node number.
-- A member whose penalty is `--remove-at` or more is held. It's a member in every way, its penalty rises
-  and clears like any other, and if it's removed, it serves the usual probation.
+  round. Due members then go by highest penalty, and among equals by highest node number,
+  whether they're critical or not.
+- A member whose penalty is its own threshold or more is held. It's a member in every way, its penalty
+  rises and clears like any other, and if it's removed, it serves the usual probation.
 - The lines that `--keep` adds count how things stand at the end of each round, in every node's view. So
   if scores differ, one round can count as both out and held for the same node.
