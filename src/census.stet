@@ -22,7 +22,7 @@ pub fn Census.note(edit self, round: Int, nodes: [Node]) {
 
   for id, edit tally in @tallies {
     if nodes.any(node => not node.scores[id].is_member()) { tally.rounds_out += 1 }
-    if nodes.any(node => node.scores[id].is_held(node.policy)) { tally.rounds_held += 1 }
+    if nodes.any(node => node.scores[id].is_held(node.policy, id)) { tally.rounds_held += 1 }
   }
 }
 

@@ -56,7 +56,7 @@ fn Chart.view(self, before: [Score], now: [Score], verdicts: [Verdict]) -> View 
     view.cells.push(@cell(score, verdicts[id]))
     if event(before[id], score) is some(name) {
       view.events.push("node {id + 1} {name}")
-    } else if score.is_held(@policy) and not before[id].is_held(@policy) {
+    } else if score.is_held(@policy, id) and not before[id].is_held(@policy, id) {
       view.events.push("node {id + 1} held")
     }
   }

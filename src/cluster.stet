@@ -56,8 +56,8 @@ pub fn Cluster.run_round(edit self, bus: Bus) -> List<List<Verdict>> {
   claim every id, before in old @nodes {
     every subject, verdict in result[id] {
       now = @nodes[id].scores[subject]
-      before.scores[subject].leads_to(now, verdict, before.policy)
-        and if now.is_member() and before.scores[subject].is_due(verdict, before.policy) {
+      before.scores[subject].leads_to(now, verdict, before.policy, subject)
+        and if now.is_member() and before.scores[subject].is_due(verdict, before.policy, subject) {
           member_count(@nodes[id].scores) == before.policy.keep
         }
     }

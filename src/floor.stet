@@ -17,12 +17,12 @@ pub spec fn has_scored(before: [Score], now: [Score], verdicts: [Verdict], polic
   if now.size != before.size or verdicts.size != before.size { return false }
 
   // Each score follows its verdict, so only a due member is removed.
-  follows = every id in 0..now.size { before[id].leads_to(now[id], verdicts[id], policy) }
+  follows = every id in 0..now.size { before[id].leads_to(now[id], verdicts[id], policy, id) }
 
   // A due member is spared only if the round ends at the floor, and never while one that it should
   // go before is removed.
   spares_fairly = every id in 0..now.size {
-    if before[id].is_due(verdicts[id], policy) and now[id].is_member() {
+    if before[id].is_due(verdicts[id], policy, id) and now[id].is_member() {
       member_count(now) == policy.keep and every other in 0..now.size {
         if before[other].is_member() and not now[other].is_member() {
           goes_before(before, other, id)
@@ -41,7 +41,7 @@ pub fn scores_after(scores: [Score], verdicts: [Verdict], policy: Policy) -> Lis
 
   // Nobody is removed yet, so that this round's readmissions make room.
   var now =
-    List.filled_by(scores.size, id => scores[id].after(verdicts[id], policy, is_spared: true))
+    List.filled_by(scores.size, id => scores[id].after(verdicts[id], policy, id, is_spared: true))
   proof count_no_fewer(scores, now)
   var due = due_members(scores, verdicts, policy)
   if due.is_empty() { return now }  // Most rounds end here, which saves time.
@@ -53,11 +53,11 @@ pub fn scores_after(scores: [Score], verdicts: [Verdict], policy: Policy) -> Lis
 
   // The sorted list has each due member once, in the order of their going.
   prove every id in due {
-    0 <= id < scores.size and scores[id].is_due(verdicts[id], policy)
+    0 <= id < scores.size and scores[id].is_due(verdicts[id], policy, id)
   }
 
   prove every id in 0..scores.size {
-    if scores[id].is_due(verdicts[id], policy) { due.has(id) }
+    if scores[id].is_due(verdicts[id], policy, id) { due.has(id) }
   }
 
   prove due.all_distinct(id => id)
@@ -83,12 +83,12 @@ fn due_members(scores: [Score], verdicts: [Verdict], policy: Policy) -> List<Nod
 
   claim result.all_distinct(id => id)
   claim every id: NodeId {
-    result.has(id) == (0 <= id < scores.size and scores[id].is_due(verdicts[id], policy))
+    result.has(id) == (0 <= id < scores.size and scores[id].is_due(verdicts[id], policy, id))
   }
 
   var due = List<NodeId>()
   for id, score in scores {
-    if score.is_due(verdicts[id], policy) { due.push(id) }
+    if score.is_due(verdicts[id], policy, id) { due.push(id) }
   }
 
   due
@@ -130,7 +130,7 @@ proof fn spares_no_more(
   claim if a[id].is_member() { b[id].is_member() }
 
   if a[id].is_member() and not b[id].is_member() {
-    prove before[id].is_due(verdicts[id], policy)
+    prove before[id].is_due(verdicts[id], policy, id)
     prove every other in 0..before.size {
       if b[other].is_member() { a[other].is_member() }
     }

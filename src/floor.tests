@@ -1,3 +1,5 @@
+import bitset { BitSet }
+
 const usual = Policy { remove_at: 3, clear_after: 2, probation: 2 }
 
 fn keeping(keep: Size) -> Policy { Policy { ..usual, keep } }
@@ -34,4 +36,13 @@ test "a held member that isn't due stays, even if its penalty is the highest" {
   verdict = each(Verdict.clean, Verdict.undecided)
   now = scores_after([:penalized(2, 0), :penalized(9, 0)], [:faulty, verdict], keeping(each(0, 1)))
   expect now[0] == :removed(0) and now[1].penalty() == 9
+}
+
+test "a critical member is due sooner, but still goes after one with a higher penalty" {
+  policy = Policy { ..usual, remove_at: 6, critical: BitSet.of([2]) }
+  scores: List<Score> = [:penalized(5, 0), :penalized(4, 0), :penalized(2, 0)]
+  verdicts = List.filled(3, Verdict.faulty)
+  expect scores_after(scores, verdicts, policy) == [:removed(0), :penalized(5, 0), :removed(0)]
+  expect scores_after(scores, verdicts, Policy { ..policy, keep: 2 })
+    == [:removed(0), :penalized(5, 0), :penalized(3, 0)]
 }

@@ -68,6 +68,14 @@ pub fn clean_rounds(history: [Entry], is_out: Bool) -> Int {
   history[(restart else 0)..].count(past => past.verdict is :clean)
 }
 
+pub fn Model.has_reached_threshold(self, id: Int, penalty: Int) -> Bool {
+  if @policy.critical.has(id) {
+    2 * penalty >= @policy.remove_at
+  } else {
+    penalty >= @policy.remove_at
+  }
+}
+
 // Adds a round to one node's histories, and then removes due members one by one.
 pub fn Model.record(self, edit histories: List<List<Entry>>, verdicts: [Verdict]) {
   for id, verdict in verdicts { histories[id].push(Entry { verdict }) }
@@ -76,7 +84,7 @@ pub fn Model.record(self, edit histories: List<List<Entry>>, verdicts: [Verdict]
     members = List.filled_by(@size, id => id).filter(id => not statuses[id].is_out)
     if members.size <= @policy.keep { return }
     due = members.filter(
-      id => verdicts[id] is :faulty and statuses[id].penalty >= @policy.remove_at
+      id => verdicts[id] is :faulty and @has_reached_threshold(id, statuses[id].penalty)
     )
     first = due.max_by(id => (statuses[id].penalty, id)) else return
     latest = histories[first].size - 1
@@ -200,11 +208,25 @@ pub fn random_model_with_floor(seed: Int) -> Model {
   model
 }
 
+// Either kind of run, with some critical nodes.
+pub fn random_model_with_critical(seed: Int) -> Model {
+  var rng = random.new(seed ^ 1)
+  var model = if rng.chance(0.7) { random_model_with_floor(seed) } else { random_model(seed) }
+  model.policy.remove_at = rng.between(3, 7)
+  model.policy.critical.add(rng.below(model.size))
+  for id in some_nodes(edit rng, model.size) { model.policy.critical.add(id) }
+  model
+}
+
 test "the fault limit, and every node's verdicts and scores, match the model's" (seed: Int) {
   expect_to_match(random_model(seed))
 }
 
 test "they match it with a floor too" (seed: Int) { expect_to_match(random_model_with_floor(seed)) }
+
+test "they match it with critical nodes too" (seed: Int) {
+  expect_to_match(random_model_with_critical(seed))
+}
 
 fn expect_to_match(model: Model) {
   var cluster = Cluster(model.size, model.policy)

@@ -11,13 +11,13 @@ import ./faults { Burst, Fault, bus_in_round, has_injected }
 import ./floor { member_count }
 import ./limit { has_few_liars, is_witnessed }
 import ./round { is_fair }
-import ./score { Policy, Positive, Score, Verdict }
+import ./score { Positive, Score, Verdict }
 import ./vote { NodeId }
 
-// A silent node is out after `remove_at` rounds with witnesses, whether or not they're in a row,
-// unless it's held for want of room: that round, and each later one with witnesses, ended with just
-// `keep` members. Once out, it stays out for as long as it's silent. Liars have to be few in every
-// round.
+// A silent node is out after as many rounds with witnesses as its threshold, whether or not they're
+// in a row, unless it's held for want of room: that round, and each later one with witnesses, ended
+// with just `keep` members. Once out, it stays out for as long as it's silent. Liars have to be few
+// in every round.
 pub fn a_silent_node_is_removed(
   edit cluster: Cluster,
   buses: [Bus],
@@ -30,6 +30,7 @@ pub fn a_silent_node_is_removed(
   claim result
 
   spec start = cluster.nodes[voter]
+  spec threshold = start.policy.threshold(subject)
   spec var is_covered = true
   spec var witnessed_rounds = 0
   spec var has_lacked_room = true
@@ -38,13 +39,13 @@ pub fn a_silent_node_is_removed(
       start.scores[subject].is_member()
         and witnessed_rounds <= cluster.nodes[voter].scores[subject].penalty()
         and has_lacked_room
-        and (witnessed_rounds < start.policy.remove_at or start.policy.keep > 0)
+        and (witnessed_rounds < threshold or start.policy.keep > 0)
     }
 
     spec scores = cluster.nodes[voter].scores
     spec is_covered = is_covered and bus.is_missed_by_others(subject) and has_few_liars(bus, scores)
     spec witnessed_rounds += Int(is_witnessed(bus, scores, subject))
-    spec is_due = is_witnessed(bus, scores, subject) and witnessed_rounds >= start.policy.remove_at
+    spec is_due = is_witnessed(bus, scores, subject) and witnessed_rounds >= threshold
     verdicts = cluster.run_round(bus)
     proof silence_is_never_clean(verdicts[voter][subject], bus, scores, subject)
     spec has_lacked_room = has_lacked_room
@@ -53,13 +54,12 @@ pub fn a_silent_node_is_removed(
 
   spec now = cluster.nodes[voter].scores[subject]
   proof_only(
-    if is_covered
-        and (witnessed_rounds >= start.policy.remove_at or not start.scores[subject].is_member()) {
+    if is_covered and (witnessed_rounds >= threshold or not start.scores[subject].is_member()) {
       not now.is_member()
         or start.scores[subject].is_member()
           and start.policy.keep > 0
           and has_lacked_room
-          and now.penalty() >= start.policy.remove_at
+          and now.penalty() >= threshold
     }
   )
 }
@@ -236,7 +236,7 @@ pub fn a_burst_costs_at_most_one_point(
       has_gained_at_most(
         start.scores[subject],
         cluster.nodes[voter].scores[subject],
-        start.policy,
+        start.policy.threshold(subject),
         bursts_ending_in(bursts, first_round, round),
       )
     }
@@ -254,7 +254,12 @@ pub fn a_burst_costs_at_most_one_point(
   spec now = cluster.nodes[voter]
   proof_only(
     if is_covered {
-      has_gained_at_most(start.scores[subject], now.scores[subject], start.policy, burst_count)
+      has_gained_at_most(
+        start.scores[subject],
+        now.scores[subject],
+        start.policy.threshold(subject),
+        burst_count,
+      )
         // So at any threshold, one burst never removes a node that had no penalty.
         and if burst_count <= 1 and start.scores[subject] is :clear {
           now.scores[subject].is_member()
@@ -287,7 +292,7 @@ pub fn a_burst_among_liars_costs_at_most_two_points(
       has_gained_at_most(
         start.scores[subject],
         cluster.nodes[voter].scores[subject],
-        start.policy,
+        start.policy.threshold(subject),
         Int(burst.first.round < round) + Int(burst.last.round < round),
       )
     }
@@ -307,7 +312,7 @@ pub fn a_burst_among_liars_costs_at_most_two_points(
       has_gained_at_most(
         start.scores[subject],
         cluster.nodes[voter].scores[subject],
-        start.policy,
+        start.policy.threshold(subject),
         2,
       )
     }
@@ -316,9 +321,9 @@ pub fn a_burst_among_liars_costs_at_most_two_points(
 
 // A node's penalty has risen by this much at most, and it's a member unless that would be
 // enough to remove it.
-spec fn has_gained_at_most(start: Score, now: Score, policy: Policy, points: Int) -> Bool {
+spec fn has_gained_at_most(start: Score, now: Score, threshold: Int, points: Int) -> Bool {
   most = start.penalty() + points
-  if now.is_member() { now.penalty() <= most } else { most >= policy.remove_at }
+  if now.is_member() { now.penalty() <= most } else { most >= threshold }
 }
 
 // A burst that takes a heartbeat and runs on into the next round takes all the reports of it too.

@@ -1,7 +1,7 @@
 const usual = Policy { remove_at: 3, clear_after: 2, probation: 4 }
 
-// Plays a round for each letter: x is faulty, s is faulty but spared, ? is undecided and . is
-// clean.
+// Plays a round of node 0 for each letter: x is faulty, s is faulty but spared, ? is undecided and
+// . is clean.
 fn play(rounds: Str, policy: Policy = usual) -> Score {
   var score = Score.clear
   for letter in rounds.bytes {
@@ -11,7 +11,7 @@ fn play(rounds: Str, policy: Policy = usual) -> Score {
       else => :clean
     }
 
-    score = score.after(verdict, policy, is_spared: letter == 's')
+    score = score.after(verdict, policy, 0, is_spared: letter == 's')
   }
 
   score
@@ -54,8 +54,8 @@ test "the lowest thresholds forgive one fault, and act on one clean round" {
 }
 
 test "a spared member is held, and its penalty goes on rising" {
-  expect not play("ss").is_held(usual)
-  expect play("xxs").is_held(usual)
+  expect not play("ss").is_held(usual, 0)
+  expect play("xxs").is_held(usual, 0)
   expect play("xxsss") == :penalized(5, 0)
 }
 
@@ -68,4 +68,24 @@ test "a held member that's removed serves the whole probation, which sparing doe
   expect play("xxss.x") == :removed(0)
   expect play("xxssx...s...") == :removed(3)
   expect play("xxssx....") == :clear
+}
+
+fn with_critical(remove_at: RemovalThreshold, critical: [Size]) -> Policy {
+  Policy { ..usual, remove_at, critical: BitSet.of(critical) }
+}
+
+test "a critical node's threshold is half of the others', rounded up" {
+  (remove_at, half) = each((3, 2), (4, 2), (5, 3), (6, 3), (Int.max_value(), 1 << 62))
+  policy = with_critical(remove_at, [1, 999])
+  expect policy.threshold(each(1, 999)) == half
+  expect policy.threshold(each(0, 2, 998)) == remove_at
+}
+
+test "a critical node is removed or held at its own threshold, also after a readmission" {
+  policy = with_critical(6, [0])
+  earlier = each("", "xx..", "xxx....")
+  expect play("{earlier}xx", policy) == :penalized(2, 0)
+  expect play("{earlier}xxx", policy) == :removed(0)
+  expect not play("{earlier}ss", policy).is_held(policy, 0)
+  expect play("{earlier}xxs", policy).is_held(policy, 0)
 }

@@ -53,9 +53,9 @@ fn standing(model: Model, history: [Entry]) -> Standing {
   }
 }
 
-fn is_held(model: Model, history: [Entry]) -> Bool {
+fn is_held(model: Model, id: Int, history: [Entry]) -> Bool {
   status = model.status(history)
-  not status.is_out and status.penalty >= model.policy.remove_at
+  not status.is_out and model.has_reached_threshold(id, status.penalty)
 }
 
 // One node's line for the latest round: its cells, and its events.
@@ -71,7 +71,7 @@ fn view(model: Model, histories: [List<Entry>]) -> (Text, List<Text>) {
     }
 
     cells += "{now.penalty} {mark}".pad_end(9)
-    if is_held(model, history) and not is_held(model, history[..history.size - 1]) {
+    if is_held(model, id, history) and not is_held(model, id, history[..history.size - 1]) {
       events.push("node {id + 1} held")
     }
 
@@ -113,7 +113,7 @@ fn census_lines(model: Model, histories: [List<List<Entry>>]) -> Text {
   var lines = "Fewest members: {fewest}, first in round {first_round}.\n"
   for id in 0..model.size {
     out = rounds.count(round => histories.any(own => model.status(own[id][..round]).is_out))
-    held = rounds.count(round => histories.any(own => is_held(model, own[id][..round])))
+    held = rounds.count(round => histories.any(own => is_held(model, id, own[id][..round])))
     if out + held > 0 {
       lines += "Node {id + 1}: rounds out {out}, rounds held {held}.\n"
     }
