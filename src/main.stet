@@ -1,5 +1,6 @@
 // The command: it runs a cluster under the faults that it's given, and prints what the nodes
 // decide.
+import bitset { BitSet }
 import cli
 import io
 import system
@@ -9,8 +10,9 @@ import ./chart { Chart }
 import ./cluster { Cluster, NodeCount }
 import ./faults { Burst, Fault, bus_in_round }
 import ./node { Node }
-import ./notation { Mistake, parse_burst, parse_fault }
+import ./notation { Mistake, parse_burst, parse_fault, parse_nodes }
 import ./score { Policy, Positive, RemovalThreshold }
+import ./vote { NodeId }
 
 // Memory grows as the square of the nodes, so no run builds a node or a bus for more than a
 // thousand.
@@ -22,6 +24,9 @@ data Options {
   nodes: NodeCount = 5,             // how many nodes share the bus
   rounds: Positive = 20,            // how many rounds to run
   remove_at: RemovalThreshold = 3,  // the penalty that removes a node, from 2 up
+  // nodes, such as 2 or 1,3, that are removed sooner: at half of --remove-at, rounded up, which
+  // then has to be at least 3
+  critical: List<Text>,
   // clean rounds since the latest fault that clear a penalty; an undecided round pauses the count
   clear_after: Positive = 4,
   // clean rounds in a row that readmit a node; an undecided round restarts the count
@@ -32,16 +37,22 @@ data Options {
   bursts: List<Text>,  // interference: ROUND[.SLOT][-ROUND[.SLOT]]
   // 'NODE silent' or 'NODE accuses NODES', then [from ROUND] [until ROUND] [every N] [to NODES]
   faults: List<Text>,
-} where 0 <= (keep else 0) <= nodes, "--keep has to be from 0 to the number of nodes"
+}
+  where 0 <= (keep else 0) <= nodes, "--keep has to be from 0 to the number of nodes",
+    remove_at >= 3 or critical.is_empty(),
+    "--critical needs a --remove-at of at least 3, or one burst could remove a healthy node"
 
 Options is cli.Cli {
-  keep as "--keep K", bursts as "--burst TIMES", faults as "--fault FAULT"
+  critical as "--critical NODES",
+  keep as "--keep K",
+  bursts as "--burst TIMES",
+  faults as "--fault FAULT"
 }
 
 // The first round in which each thing went wrong, if it did, and with --keep, a census.
 data Outcome { limit_exceeded_in: Int? = none, scores_split_in: Int? = none, census: Census? }
 
-fn run(options: Options, bursts: [Burst], faults: [Fault]) -> Outcome {
+fn run(options: Options, critical: [NodeId], bursts: [Burst], faults: [Fault]) -> Outcome {
   claim if result.limit_exceeded_in is none { result.scores_split_in is none }
 
   policy = Policy {
@@ -49,6 +60,7 @@ fn run(options: Options, bursts: [Burst], faults: [Fault]) -> Outcome {
     clear_after: options.clear_after,
     probation: options.probation,
     keep: options.keep else 0,
+    critical: BitSet.of(critical.map(id => Size(id))),
   }
 
   chart = Chart(options.nodes, options.rounds, policy, has_floor: options.keep is not none)
@@ -119,14 +131,15 @@ fn with_node_limit(take e: cli.Error) -> cli.Error {
 
 fn main() -> u8 {
   options = cli.read<Options>("voteout") catch e { return cli.report(with_node_limit(e)) }
-  (bursts, faults) = (
+  (critical_lists, bursts, faults) = (
+    parse_each("--critical", options.critical, text => parse_nodes(text, options.nodes)),
     parse_each("--burst", options.bursts, text => parse_burst(text, options.nodes)),
     parse_each("--fault", options.faults, text => parse_fault(text, options.nodes)),
   ) catch e {
     return io.report(2, "voteout: {system.unquoted_line(e.message)}")
   }
 
-  outcome = run(options, bursts, faults)
+  outcome = run(options, critical_lists.flat_map(list => list), bursts, faults)
   Console.print("\n{outcome.summary()}")
   if outcome.scores_split_in is none { 0 } else { 1 }
 }

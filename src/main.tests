@@ -1,6 +1,6 @@
 // These tests run the real main on a simulated machine.
 import server/scenarios { CommandResult, run_command }
-import ./model { random_model, random_model_with_floor }
+import ./model { random_model, random_model_with_critical, random_model_with_floor }
 import ./transcript { command_line, expected_result }
 
 fn with_tool(scene: fn()) { scenarios.run(main, autostart: false, scene) }
@@ -266,6 +266,27 @@ test "a threshold that would let one burst remove every node is refused" with sc
   })
 }
 
+test "--critical is refused where it would let one burst remove a healthy node" with scenarios {
+  with_tool(() => {
+    refusal = run_command("--remove-at 2 --critical 2 --burst 2.2")
+    expect refusal.exit_code == 2 and refusal.stdout == ""
+    expect refusal.stderr.contains("--critical needs a --remove-at of at least 3")
+
+    expect run_command("--remove-at 3 --critical 1,2,3,4,5 --burst 2.1-2.5")
+      == run_command("--remove-at 3 --burst 2.1-2.5")
+  })
+}
+
+test "--critical is refused unless it's a list of nodes that exist" with scenarios {
+  nodes =
+    each("2,5", "''", "", "0", "-1", "1,", ",", "1,,2", "1-3", "nobody", "99999999999999999999")
+  earlier = each("", "--critical 1")
+  with_tool(() => {
+    refusal = run_command("--nodes 4 {earlier} --critical {nodes}")
+    expect refusal.exit_code == 2 and refusal.stdout == "" and refusal.stderr.contains("--critical")
+  })
+}
+
 test "a forged report that is true doesn't break the fault limit" with scenarios {
   with_tool(() => {
     expect run_command("--nodes 3 --fault '3 accuses nobody'") == run_command("--nodes 3")
@@ -283,6 +304,13 @@ test "the whole output and the exit code match the model's" (seed: Int) with sce
 
 test "they match the model's with --keep too" (seed: Int) with scenarios {
   model = random_model_with_floor(seed)
+  with_tool(() => {
+    expect run_command(command_line(model)) == expected_result(model)
+  })
+}
+
+test "they match the model's with --critical too" (seed: Int) with scenarios {
+  model = random_model_with_critical(seed)
   with_tool(() => {
     expect run_command(command_line(model)) == expected_result(model)
   })
@@ -340,6 +368,13 @@ test "the help explains --keep" with scenarios {
     help = run_command("--help").stdout
     expect help.contains("--keep K") and help.contains("the fewest members to keep, from 0 to")
     expect help.contains("is held as a member, even if it's dead")
+  })
+}
+
+test "the help explains --critical" with scenarios {
+  with_tool(() => {
+    help = run_command("--help").stdout
+    expect help.contains("--critical NODES") and help.contains("half of --remove-at, rounded up")
   })
 }
 
@@ -543,5 +578,130 @@ test "held liars keep their votes, and count against the fault limit" with scena
     held = run_command("{liars} --keep 5").stdout
     expect held.contains("    4  3 1/4    3 1/4    0 ?      0        0\n")
     expect held.contains("The fault limit was first exceeded in round 4.")
+  })
+}
+
+test "a critical node is removed at half the penalty of another" with scenarios {
+  output = """
+    round  node 1   node 2   node 3   node 4   node 5
+        1  0        1 x      0        1 x      0
+        2  0        2 x      0        2 x      0
+        3  0        out x    0        3 x      0        node 2 removed
+        4  0        out x    0        4 x      0
+        5  0        out x    0        5 x      0
+        6  0        out x    0        out x    0        node 4 removed
+        7  0        out x    0        out x    0
+
+    Every round was within the fault limit.
+    All nodes held identical scores throughout.
+    """
+  expect_output(
+    "--rounds 7 --remove-at 6 --critical 2 --fault '2 silent' --fault '4 silent'",
+    output,
+  )
+}
+
+test "a critical node is still critical after its readmission" with scenarios {
+  output = """
+    round  node 1   node 2   node 3   node 4   node 5
+        1  1 x      0        0        0        0
+        2  out x    0        0        0        0        node 1 removed
+        3  out 1/5  0        0        0        0
+        4  out 2/5  0        0        0        0
+        5  out 3/5  0        0        0        0
+        6  out 4/5  0        0        0        0
+        7  0        0        0        0        0        node 1 readmitted
+        8  0        0        0        0        0
+        9  1 x      0        0        0        0
+       10  out x    0        0        0        0        node 1 removed
+
+    Every round was within the fault limit.
+    All nodes held identical scores throughout.
+    """
+  expect_output(
+    "--rounds 10 --critical 1 --fault '1 silent until 2' --fault '1 silent from 9'",
+    output,
+  )
+}
+
+test "lists of critical nodes add up, and an odd --remove-at is rounded up" with scenarios {
+  output = """
+    round  node 1   node 2   node 3   node 4   node 5
+        1  1 x      1 x      1 x      0 ?      0 ?
+        2  1 1/4    2 x      2 x      0        0
+        3  2 x      3 x      2 1/4    0        0
+        4  2 1/4    3 1/4    2 2/4    0        0
+        5  out x    3 2/4    2 3/4    0        0        node 1 removed
+        6  out 1/5  3 3/4    0        1 x      0        node 3 cleared
+        7  out 2/5  0        0        2 x      0        node 2 cleared
+        8  out 3/5  0        0        out x    0        node 4 removed
+
+    Every round was within the fault limit.
+    All nodes held identical scores throughout.
+    """
+  expect_output(
+    "--rounds 8 --remove-at 5 --critical 1,3 --critical 4,3 --fault '1 silent until 5 every 2' --fault '2 silent until 3' --fault '3 silent until 2' --fault '4 silent from 6'",
+    output,
+  )
+}
+
+test "a critical node is held from its own threshold on" with scenarios {
+  output = """
+    round  node 1   node 2   node 3   node 4   node 5
+        1  0        0        0        0        1 x
+        2  0        0        0        0        2 x
+        3  0        0        0        0        3 x
+        4  0        0        0        0        4 x
+        5  0        1 x      0        0        5 x
+        6  0        2 x      0        0        out x    node 5 removed
+        7  0        3 x      0        0        out 1/5  node 2 held
+        8  0        4 x      0        0        out 2/5
+        9  0        5 x      0        0        out 3/5
+       10  0        6 x      0        0        out 4/5
+       11  0        out x    0        0        0        node 2 removed; node 5 readmitted
+
+    Every round was within the fault limit.
+    All nodes held identical scores throughout.
+    Fewest members: 4, first in round 6.
+    Node 2: rounds out 1, rounds held 4.
+    Node 5: rounds out 5, rounds held 0.
+    """
+  expect_output(
+    "--rounds 11 --remove-at 6 --keep 4 --critical 2 --fault '5 silent until 6' --fault '2 silent from 5'",
+    output,
+  )
+}
+
+test "a higher penalty goes before a critical node's, which is held and then cleared"
+    with scenarios {
+  output = """
+    round  node 1   node 2   node 3   node 4   node 5
+        1  1 x      0        0        0        0
+        2  2 x      0        0        0        0
+        3  3 x      0        0        0        1 x
+        4  out x    0        0        0        2 x      node 1 removed; node 5 held
+        5  out x    0        0        0        2 1/4
+        6  out x    0        0        0        2 2/4
+        7  out x    0        0        0        2 3/4
+        8  out x    0        0        0        0        node 5 cleared
+
+    Every round was within the fault limit.
+    All nodes held identical scores throughout.
+    Fewest members: 4, first in round 4.
+    Node 1: rounds out 5, rounds held 0.
+    Node 5: rounds out 0, rounds held 4.
+    """
+  expect_output(
+    "--rounds 8 --remove-at 4 --keep 4 --critical 5 --fault '1 silent' --fault '5 silent from 3 until 4'",
+    output,
+  )
+}
+
+// This is the price that README.md gives.
+test "two accusers beside a burst can remove a critical node whose threshold is 2" with scenarios {
+  attack = "--nodes 6 --critical 3 --fault '1 accuses 3' --fault '2 accuses 3' --burst 1.9-2.3"
+  with_tool(() => {
+    expect rounds_with(run_command(attack).stdout, "node 3 removed") == [2]
+    expect rounds_with(run_command("{attack} --remove-at 5").stdout, "node 3 cleared") == [6]
   })
 }

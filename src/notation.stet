@@ -1,4 +1,4 @@
-// How bursts and faults are written on the command line.
+// How bursts, faults and lists of nodes are written on the command line.
 import ./faults { Burst, BusTime, Fault, Symptom, slots_per_round }
 import ./score { Positive }
 import ./vote { NodeId }
@@ -55,7 +55,8 @@ fn parse_time(text: Str, node_count: Size) -> BusTime {
   BusTime { round, slot: parse_up_to(digits, "slot", slots_per_round(node_count)) }
 }
 
-fn parse_nodes(text: Str, node_count: Size) -> List<NodeId> {
+// Reads a list such as 1,3.
+pub fn parse_nodes(text: Str, node_count: Size) -> List<NodeId> {
   text.split(',').map(number => parse_node(number, node_count))
 }
 

@@ -27,6 +27,10 @@ pub fn command_line(model: Model) -> Text {
   var line = "--nodes {model.size} --rounds {model.rounds} --remove-at {model.policy.remove_at}"
   line += " --clear-after {model.policy.clear_after} --probation {model.policy.probation}"
   if model.has_floor { line += " --keep {model.policy.keep}" }
+  if not model.policy.critical.is_empty() {
+    line += " --critical {numbers(model.policy.critical.list().map(id => Int(id)))}"
+  }
+
   for burst in model.bursts {
     line += " --burst {time_text(burst.first)}-{time_text(burst.last)}"
   }
