@@ -24,8 +24,8 @@ data Options {
   nodes: NodeCount = 5,             // how many nodes share the bus
   rounds: Positive = 20,            // how many rounds to run
   remove_at: RemovalThreshold = 3,  // the penalty that removes a node, from 2 up
-  // nodes, such as 2 or 1,3, that are removed sooner: at half of --remove-at, rounded up, which
-  // then has to be at least 3
+  // nodes, such as 2 or 1,3, that are removed sooner: at half of --remove-at, rounded up;
+  // needs a --remove-at of 3 or more
   critical: List<Text>,
   // clean rounds since the latest fault that clear a penalty; an undecided round pauses the count
   clear_after: Positive = 4,
