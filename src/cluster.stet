@@ -4,7 +4,7 @@ import ./conduct { accuser_count }
 import ./floor { has_scored, member_count, outcome_is_unique }
 import ./limit { has_few_liars, is_within_limit, keeps_limit }
 import ./node { Node, has_voted, report_of }
-import ./round { Round, is_fair }
+import ./round { Round, health_is_never_faulty, is_fair }
 import ./score { Policy, Score, Verdict }
 import ./vote { NodeId, Report }
 
@@ -17,7 +17,7 @@ pub type Cluster {
 }
   claim @nodes.size > 0
   claim every node in @nodes {
-    node.scores.size == @nodes.size and node.policy == @nodes[0].policy
+    node.scores.size == @nodes.size and identical(node.policy, @nodes[0].policy)
   }
 
   // Within the fault limit, all nodes hold identical scores after every round.
@@ -30,7 +30,7 @@ pub fn Cluster.new(node_count: NodeCount, policy: Policy) -> Cluster {
 
   claim result.has_kept_limit and result.nodes.size == node_count
   claim every node in result.nodes {
-    node.policy == policy and node.scores.all(score => score is :clear)
+    identical(node.policy, policy) and node.scores.all(score => score is :clear)
   }
 
   Cluster { nodes: List.filled(node_count, Node(node_count, policy)), has_kept_limit: true }
@@ -46,7 +46,7 @@ pub fn Cluster.run_round(edit self, bus: Bus) -> List<List<Verdict>> {
   // Each node's verdicts are fair, and nothing else moves its scores.
   claim result.size == @nodes.size and every verdicts in result { verdicts.size == @nodes.size }
   claim every id, before in old @nodes {
-    @nodes[id].policy == before.policy
+    identical(@nodes[id].policy, before.policy)
       and has_scored(before.scores, @nodes[id].scores, result[id], before.policy)
       and every subject, verdict in result[id] { is_fair(verdict, bus, before.scores, subject) }
   }
@@ -109,6 +109,21 @@ pub fn Cluster.run_round(edit self, bus: Bus) -> List<List<Verdict>> {
         @nodes[0].policy,
       )
     }
+  }
+
+  prove every id, before in old @nodes {
+    every subject, verdict in verdicts[id] { is_fair(verdict, bus, before.scores, subject) }
+  }
+
+  // A healthy node is unharmed because it's never voted faulty, whatever its threshold.
+  prove every id, before in old @nodes {
+    every subject, channel in bus.channels {
+      if has_few_liars(bus, before.scores) and channel.is_heard_by_all() {
+        verdicts[id][subject] != :faulty
+      }
+    }
+  } by {
+    health_is_never_faulty(verdicts[id][subject], bus, before.scores, subject)
   }
 
   @has_kept_limit = has_kept_limit

@@ -69,7 +69,7 @@ fn Node.counted_rows(self, received: Table) -> Table {
 
 // Whether a node reached the majority's verdict in each column, and moved its scores by them.
 pub spec fn has_voted(before: Node, now: Node, received: Table, verdicts: [Verdict]) -> Bool {
-  now.policy == before.policy
+  identical(now.policy, before.policy)
     and has_scored(before.scores, now.scores, verdicts, before.policy)
     and every subject in 0..verdicts.size {
       verdicts[subject] == majority(counted(before.scores, received), subject)

@@ -170,6 +170,14 @@ pub spec fn is_fair(verdict: Verdict, bus: Bus, scores: [Score], subject: NodeId
   }
 }
 
+pub proof fn health_is_never_faulty(verdict: Verdict, bus: Bus, scores: [Score], subject: NodeId) {
+  require bus.has(subject), is_fair(verdict, bus, scores, subject)
+
+  claim if bus.channels[subject].is_heard_by_all() and has_few_liars(bus, scores) {
+    verdict != :faulty and (verdict == :clean or not is_witnessed(bus, scores, subject))
+  }
+}
+
 // Whether all the others heard the subject's heartbeat, or with `is_heard` false, all missed it.
 spec fn is_unanimous(bus: Bus, subject: NodeId, is_heard: Bool) -> Bool {
   0 <= subject < bus.channels.size and every id, link in bus.channels[subject].links {

@@ -10,7 +10,7 @@ import ./conduct { liar_count, lies }
 import ./faults { Burst, Fault, bus_in_round, has_injected }
 import ./floor { member_count }
 import ./limit { has_few_liars, is_witnessed }
-import ./round { is_fair }
+import ./round { health_is_never_faulty, is_fair }
 import ./score { Positive, Score, Verdict }
 import ./vote { NodeId }
 
@@ -91,7 +91,8 @@ pub fn silence_restarts_probation(
     and buses[0].is_missed_by_others(subject)
     and has_few_liars(buses[0], start.scores)
   for at, bus in buses {
-    invariant cluster.nodes.size == start.scores.size, cluster.nodes[voter].policy == start.policy
+    invariant cluster.nodes.size == start.scores.size,
+      identical(cluster.nodes[voter].policy, start.policy)
     invariant if at == 0 { cluster.nodes[voter] == start }
     invariant if is_covered and at > 0 {
       cluster.nodes[voter].scores[subject] is :removed(run) and run < at
@@ -125,7 +126,8 @@ pub fn a_healthy_node_recovers(
 
   spec var is_covered = true
   for at, bus in buses {
-    invariant cluster.nodes.size == start.scores.size, cluster.nodes[voter].policy == start.policy
+    invariant cluster.nodes.size == start.scores.size,
+      identical(cluster.nodes[voter].policy, start.policy)
     invariant if is_covered {
       match cluster.nodes[voter].scores[subject] {
         :clear => true
@@ -166,7 +168,8 @@ pub fn rounds_without_witnesses_only_delay_clearing(
   spec var is_covered = start.scores[subject].is_member()
   spec var witnessed_rounds = 0
   for bus in buses {
-    invariant cluster.nodes.size == start.scores.size, cluster.nodes[voter].policy == start.policy
+    invariant cluster.nodes.size == start.scores.size,
+      identical(cluster.nodes[voter].policy, start.policy)
     invariant if is_covered {
       match cluster.nodes[voter].scores[subject] {
         :clear => true
@@ -192,14 +195,6 @@ pub fn rounds_without_witnesses_only_delay_clearing(
       cluster.nodes[voter].scores[subject] is :clear
     }
   )
-}
-
-proof fn health_is_never_faulty(verdict: Verdict, bus: Bus, scores: [Score], subject: NodeId) {
-  require bus.has(subject), is_fair(verdict, bus, scores, subject)
-
-  claim if bus.channels[subject].is_heard_by_all() and has_few_liars(bus, scores) {
-    verdict != :faulty and (verdict == :clean or not is_witnessed(bus, scores, subject))
-  }
 }
 
 spec fn is_silent(faults: [Fault], round: Int, node: NodeId) -> Bool {
@@ -231,7 +226,8 @@ pub fn a_burst_costs_at_most_one_point(
   spec start = cluster.nodes[voter]
   spec var is_covered = start.scores[subject].is_member()
   for round in first_round..end {
-    invariant cluster.nodes.size == start.scores.size, cluster.nodes[voter].policy == start.policy
+    invariant cluster.nodes.size == start.scores.size,
+      identical(cluster.nodes[voter].policy, start.policy)
     invariant if is_covered {
       has_gained_at_most(
         start.scores[subject],
@@ -287,7 +283,8 @@ pub fn a_burst_among_liars_costs_at_most_two_points(
   spec start = cluster.nodes[voter]
   spec var is_covered = start.scores[subject].is_member()
   for round in first_round..end {
-    invariant cluster.nodes.size == start.scores.size, cluster.nodes[voter].policy == start.policy
+    invariant cluster.nodes.size == start.scores.size,
+      identical(cluster.nodes[voter].policy, start.policy)
     invariant if is_covered {
       has_gained_at_most(
         start.scores[subject],

@@ -26,6 +26,10 @@ pub fn Policy.threshold(self, id: NodeId) -> RemovalThreshold {
     result == @remove_at
   }
 
+  // Marking a node always brings its removal forward, but never to the one point of a burst.
+  claim if @critical.has(id) { 1 < result < @remove_at }
+  claim never panics
+
   if @critical.has(id) { @remove_at.ceil_div(2) } else { @remove_at }
 }
 
@@ -50,6 +54,8 @@ pub fn Score.penalty(self) -> Int {
 // A member that has reached its threshold, and was spared. Here and below, `id` is the node whose
 // score this is.
 pub fn Score.is_held(self, policy: Policy, id: NodeId) -> Bool {
+  claim result == (self is :penalized(penalty, _) and penalty >= policy.threshold(id))
+
   @penalty() >= policy.threshold(id)
 }
 
