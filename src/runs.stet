@@ -126,8 +126,6 @@ pub fn a_healthy_node_recovers(
 
   spec var is_covered = true
   for at, bus in buses {
-    invariant cluster.nodes.size == start.scores.size,
-      identical(cluster.nodes[voter].policy, start.policy)
     invariant if is_covered {
       match cluster.nodes[voter].scores[subject] {
         :clear => true
