@@ -35,15 +35,44 @@ for a closed pipe.
 1. Every node broadcasts a heartbeat, and then a report of the heartbeats that it missed.
 2. Each node puts the reports in a table and votes on each column, leaving out that node's own row.
    *Faulty* or *clean* needs a majority of the votes cast, and at least two. Otherwise it's *undecided*.
-3. A faulty round adds a penalty point, and `--remove-at` points (3) remove the node, unless `--keep`
-   leaves no room. The threshold has to be at least 2, since a burst can cost a healthy node one. Use 3
-   or more: at 2, several accusers beside a burst can remove a healthy node.
+3. A faulty round adds a penalty point, and a node is removed at its *threshold*, unless `--keep` leaves
+   no room. That's `--remove-at` points (3), or fewer for a critical node. A threshold has to be at
+   least 2, since a burst can cost a healthy node one. Use 3 or more: at 2, several accusers beside a
+   burst can remove a healthy node.
    `--clear-after` clean rounds (4) since the latest faulty one clear the whole penalty. An undecided
    round costs no point, and pauses that stretch: it neither counts toward it nor restarts it, however
    many such rounds there are.
 4. A removed node goes on sending, but its report only counts in a round where fewer than three members'
    reports arrive. `--probation` clean rounds in a row (5) readmit it, with no penalty. An undecided
    round restarts a probation.
+
+## Removing a critical computer sooner
+`--critical NODES` names the nodes to be less patient with, as in `2` or `1,3`. It can be repeated, and
+the lists add up. A critical node's threshold is half of `--remove-at`, rounded up: 3 for 6 or 5, and 2
+for 4 or 3. Here nodes 2 and 4 die together:
+
+    $ tmp/main --rounds 6 --remove-at 6 --critical 2 --fault '2 silent' --fault '4 silent'
+    round  node 1   node 2   node 3   node 4   node 5
+        1  0        1 x      0        1 x      0
+        2  0        2 x      0        2 x      0
+        3  0        out x    0        3 x      0        node 2 removed
+        4  0        out x    0        4 x      0
+        5  0        out x    0        5 x      0
+        6  0        out x    0        out x    0        node 4 removed
+
+    Every round was within the fault limit.
+    All nodes held identical scores throughout.
+
+- Every node knows which are critical, and they stay so for the whole run, also after a readmission.
+- Nothing else sets a critical node apart. It votes, gains points, clears them and serves probation like
+  any other, and when room is short, it doesn't go before a node with a higher penalty.
+- `--critical` is refused with `--remove-at 2`. The threshold would be 1, so one burst would remove a
+  healthy node.
+
+**The price: glitches cost you a critical computer sooner, too.** At the default `--remove-at 3`, or at 4,
+its threshold is 2. Two glitches close together then remove it, and so can several accusers beside one
+burst: `--nodes 6 --critical 3 --fault '1 accuses 3' --fault '2 accuses 3' --burst 1.9-2.3`. A
+`--remove-at` of 5 or more gives it a threshold of at least 3.
 
 ## Keeping a minimum of members
 `--keep K` is the fewest members that the cluster may have, from 0 to the number of nodes. Each node
@@ -66,11 +95,11 @@ applies it by itself, to its own scores. Here node 2 dies, but has to stay until
     Node 2: rounds out 1, rounds held 4.
     Node 5: rounds out 5, rounds held 0.
 
-- A member is *due* in a round if it's voted faulty, and its penalty is then `--remove-at` or more.
+- A member is *due* in a round if it's voted faulty, and its penalty is then its own threshold or more.
 - A round's readmissions come first. Then due members are removed one by one, while more than K remain.
   The highest penalty goes first, and among equals the highest node number.
-- A member whose penalty is `--remove-at` or more is *held*. Its report counts, it counts for the fault
-  limit, and its penalty rises, pauses and clears like any other.
+- A member whose penalty is its own threshold or more is *held*. Its report counts, it counts for the
+  fault limit, and its penalty rises, pauses and clears like any other.
 - Room alone doesn't remove a held node. It goes only in a round in which it's due, so one that has
   recovered can stay. Probation is the same for it, and is never shortened to make room.
 
@@ -116,7 +145,7 @@ two-faced, and its report reaches everybody.
   enough. Here the healthy nodes remove node 5 in different rounds:
   `--fault '5 silent' --fault '1 silent to 2 until 1' --burst 1.8-1.9`.
 - A burst can leave two accusers as the only voters, in a cluster of any size, and they then win a point
-  on top of the burst's. At `--remove-at 2`, that removes a healthy node:
+  on top of the burst's. At a threshold of 2, that removes a healthy node:
   `--nodes 6 --remove-at 2 --fault '1 accuses 3' --fault '2 accuses 3' --burst 1.9-2.3`.
 - Removed nodes vote when fewer than three members' reports arrive, so two removed accusers can then
   remove a healthy node, beyond the limit: `--fault '1 silent until 3' --fault '2 silent until 3'
@@ -128,8 +157,8 @@ two-faced, and its report reaches everybody.
   --burst 18.1`.
 
 ## What's proved
-These hold for any number of nodes, any thresholds and any `--keep` that the command accepts, and any mix
-of lost messages and forged reports. Two conditions recur, and each is about a single round:
+These hold for any number of nodes, any thresholds, any critical nodes and any `--keep` that the command
+accepts, and any mix of lost messages and forged reports. Two conditions recur, and each is about a single round:
 - *Liars are few* if at most one node lies, whatever is lost, or if the round keeps the fault limit. So
   they're always few if only one node has `accuses` faults.
 - A node *has witnesses* if the round keeps the limit, and two other nodes are truthful.
@@ -140,17 +169,18 @@ of lost messages and forged reports. Two conditions recur, and each is about a s
 | 2. False accusers | If liars are few, a node whose heartbeat reached everybody is neither penalized nor removed in that round. Nor, in any round at all, is a node that only one other says it missed, whether that one lies or has a broken receiver. | cluster.stet |
 | 3. Own opinion | What a node says of itself never changes a table's verdict on it. | vote.stet |
 | 4. Probation | A node is readmitted exactly when it completes the full run of consecutive clean verdicts, with no undecided one among them. If liars are few, a round in which its heartbeat reaches no other node restarts its probation. | score.stet, runs.stet |
-| 5. One burst | While liars are few, each burst costs a member that has no `silent` fault in force at most one point, however long it is, and whoever else is silent or removed. So one burst never removes a node that had no penalty. | runs.stet |
-| 5. One burst among liars | However many nodes lie while a single burst lasts, it costs such a member at most two points, if liars are few in the other rounds. So from the default `--remove-at 3` up, it never removes a node that had no penalty. | runs.stet |
+| 5. One burst | While liars are few, each burst costs a member that has no `silent` fault in force at most one point, however long it is, and whoever else is silent or removed. So one burst never removes a node that had no penalty, critical or not. | runs.stet |
+| 5. One burst among liars | However many nodes lie while a single burst lasts, it costs such a member at most two points, if liars are few in the other rounds. So it never removes a node that had no penalty and whose threshold is 3 or more. For a critical node, that takes `--remove-at 5` or more. | runs.stet |
 | 5. Recovery | A node whose heartbeat reaches everybody, and that has witnesses, is a member with no penalty after `--clear-after` such rounds in a row, or after `--probation` if it was out. | runs.stet |
-| 6. Silence | While liars are few and a node's heartbeat reaches no other node, it's out after `--remove-at` rounds with witnesses, in a row or not, and it stays out. With `--keep` 1 or more it may be held instead, but only if that round and each later one with witnesses ended with exactly K members. | runs.stet |
+| 6. Silence | While liars are few and a node's heartbeat reaches no other node, it's out after as many rounds with witnesses as its threshold, in a row or not, and it stays out. With `--keep` 1 or more it may be held instead, but only if that round and each later one with witnesses ended with exactly K members. | runs.stet |
 | 7. Clearing | A member's penalty is cleared exactly when it has had `--clear-after` clean verdicts since its latest faulty one, whatever undecided rounds fall among them. A node that always has that many between one faulty verdict and the next is never removed, and never has more than one point. | score.stet |
 | 7. Pauses | A member has no penalty after `--clear-after` rounds in which its heartbeat reaches everybody and it has witnesses, in a row or not. In each round among them, either its heartbeat has to reach everybody while liars are few, or every report has to be lost. | runs.stet |
 | 8. The floor | No node ever counts fewer than K members, within the fault limit or beyond it. | node.stet |
 | 9. Sparing | Only a due member is removed. One is spared only in a round that ends with exactly K members, and never while one with a lower penalty is removed, or with the same penalty and a lower number. | floor.stet, cluster.stet |
+| 10. Thresholds | A critical node's threshold is half of `--remove-at`, rounded up, which is always lower and never 1. The others' is `--remove-at`. It's the same at every node and in every round. A member is due, or held, exactly as defined above, by its own threshold. So none is removed or held below it, and one that's voted faulty and is then at it or above is removed in that round if there's room. | score.stet, cluster.stet |
 
 Also proved:
-- Each faulty verdict costs a member one point, and it's removed exactly when that leaves it at the
+- Each faulty verdict costs a member one point, and it's removed exactly when that leaves it at its
   threshold or above, unless it's spared (score.stet).
 - Once they're parsed, bursts and faults lose and forge just the messages that Faults describes
   (faults.stet).
@@ -177,10 +207,11 @@ The argument for a round is in src/round.stet.
   run time.
 
 ## What's only tested
-- Reading the command line, passing it to the cluster, printing the chart and the closing lines, the
-  counts that `--keep` adds to them, and the exit code. Random runs of three to seven nodes, with and
-  without `--keep`, within the limit and beyond it, go through the whole command, and have to match a
-  plain model of this page and NOTES.md, character for character.
+- Reading the command line, passing it to the cluster, printing the chart with its notes, the closing
+  lines, the counts that `--keep` adds to them, and the exit code. Random runs of three to seven nodes,
+  with and without `--keep` and `--critical`, within the limit and beyond it, go through the whole
+  command, and have to match a plain model of this page and NOTES.md, character for character.
 - Wider columns and the error messages, by a few examples, and runs of 200 nodes and of 100,000 rounds.
-  With `--keep`, a run in which a thousand nodes are due at once.
+  With `--keep`, a run in which a thousand nodes are due at once. With `--critical`, a run of a thousand
+  nodes of which half are critical, and that it's refused with `--remove-at 2`.
 - That bursts, silence and lies don't make a round of a thousand nodes many times slower than a quiet one.
