@@ -158,26 +158,29 @@ two-faced, and its report reaches everybody.
 
 ## What's proved
 These hold for any number of nodes, any thresholds, any critical nodes and any `--keep` that the command
-accepts, and any mix of lost messages and forged reports. Two conditions recur, and each is about a single round:
+accepts, and any mix of lost messages and forged reports. Two conditions recur, and each is about a
+single round:
 - *Liars are few* if at most one node lies, whatever is lost, or if the round keeps the fault limit. So
   they're always few if only one node has `accuses` faults.
-- A node *has witnesses* if the round keeps the limit, and two other nodes are truthful.
+- A node *has witnesses* if the round keeps the fault limit, and two other nodes are truthful.
 
 | Rule in NOTES.md | What's proved | Claims in src/ |
 |-|-|-|
-| 1. Agreement | While every round keeps the limit, all nodes hold identical scores after each one. So they hold, remove and readmit a unit in the same round. | cluster.stet |
-| 2. False accusers | If liars are few, a node whose heartbeat reached everybody is neither penalized nor removed in that round. Nor, in any round at all, is a node that only one other says it missed, whether that one lies or has a broken receiver. | cluster.stet |
-| 3. Own opinion | What a node says of itself never changes a table's verdict on it. | vote.stet |
-| 4. Probation | A node is readmitted exactly when it completes the full run of consecutive clean verdicts, with no undecided one among them. If liars are few, a round in which its heartbeat reaches no other node restarts its probation. | score.stet, runs.stet |
-| 5. One burst | While liars are few, each burst costs a member that has no `silent` fault in force at most one point, however long it is, and whoever else is silent or removed. So one burst never removes a node that had no penalty, critical or not. | runs.stet |
-| 5. One burst among liars | However many nodes lie while a single burst lasts, it costs such a member at most two points, if liars are few in the other rounds. So it never removes a node that had no penalty and whose threshold is 3 or more. For a critical node, that takes `--remove-at 5` or more. | runs.stet |
-| 5. Recovery | A node whose heartbeat reaches everybody, and that has witnesses, is a member with no penalty after `--clear-after` such rounds in a row, or after `--probation` if it was out. | runs.stet |
-| 6. Silence | While liars are few and a node's heartbeat reaches no other node, it's out after as many rounds with witnesses as its threshold, in a row or not, and it stays out. With `--keep` 1 or more it may be held instead, but only if that round and each later one with witnesses ended with exactly K members. | runs.stet |
+| 1. Agreement | As long as every round so far has kept the fault limit, all nodes hold identical scores. So they hold, remove and readmit a node in the same round. | cluster.stet |
+| 2. False accusers | If liars are few, a node whose heartbeat reached everybody is neither penalized nor removed in that round. | cluster.stet |
+| 2. A lone accuser | In any round at all, a node that only one other reports missing is neither penalized nor removed, whether that one lies or has a broken receiver. | cluster.stet |
+| 3. Own opinion | What a node's report says of itself never changes the verdict on it. | vote.stet |
+| 4. Probation | A removed node is readmitted exactly when it has had `--probation` clean verdicts in a row, with no undecided one among them. If liars are few, a round in which its heartbeat reaches no other node restarts its probation. | score.stet, runs.stet |
+| 5. One burst | While liars are few, a burst of any length costs a member at most one point, unless that member also has a `silent` fault in force. So one burst never removes a healthy node that had no penalty, critical or not. | runs.stet |
+| 5. One burst among liars | However many nodes lie during a single burst, it costs a member with no `silent` fault at most two points, if liars are few before and after it. So it never removes a healthy node that had no penalty, if its threshold is 3 or more. For a critical node, that takes `--remove-at 5` or more. | runs.stet |
+| 5. Recovery | A member has no penalty after `--clear-after` rounds in a row in which its heartbeat reaches everybody and it has witnesses. A removed node is back, with no penalty, after `--probation` such rounds. | runs.stet |
+| 6. Silence | Suppose that a node's heartbeats reach no other node, and liars stay few. Then it's out by the time it has had witnesses in as many rounds as its threshold, in a row or not, and it stays out while it's silent. With `--keep` 1 or more it may be held instead, but only if that round and each later one with witnesses ended with exactly K members. | runs.stet |
 | 7. Clearing | A member's penalty is cleared exactly when it has had `--clear-after` clean verdicts since its latest faulty one, whatever undecided rounds fall among them. A node that always has that many between one faulty verdict and the next is never removed, and never has more than one point. | score.stet |
-| 7. Pauses | A member has no penalty after `--clear-after` rounds in which its heartbeat reaches everybody and it has witnesses, in a row or not. In each round among them, either its heartbeat has to reach everybody while liars are few, or every report has to be lost. | runs.stet |
+| 7. Pauses | The `--clear-after` rounds that clear a member's penalty, as under Recovery, needn't be in a row. They can be interrupted by rounds in which every report is lost, or in which its heartbeat reaches everybody and liars are few. | runs.stet |
 | 8. The floor | No node ever counts fewer than K members, within the fault limit or beyond it. | node.stet |
-| 9. Sparing | Only a due member is removed. One is spared only in a round that ends with exactly K members, and never while one with a lower penalty is removed, or with the same penalty and a lower number. | floor.stet, cluster.stet |
-| 10. Thresholds | A critical node's threshold is half of `--remove-at`, rounded up, which is always lower and never 1. The others' is `--remove-at`. It's the same at every node and in every round. A member is due, or held, exactly as defined above, by its own threshold. So none is removed or held below it, and one that's voted faulty and is then at it or above is removed in that round if there's room. | score.stet, cluster.stet |
+| 9. Sparing | Only a due member is removed. A due member stays only in a round that ends with exactly K members. It never stays while one with a lower penalty is removed, or one with the same penalty and a lower number. | floor.stet, cluster.stet |
+| 10. Thresholds | A critical node's threshold is half of `--remove-at`, rounded up, which is always lower and never 1. The others' is `--remove-at`. All nodes use the same thresholds, in every round. | score.stet, cluster.stet |
+| 10. Removal | No member is removed or held while its penalty is below its own threshold. One that's voted faulty, and is then at its threshold or above, is removed in that round if there's room. | score.stet, cluster.stet |
 
 Also proved:
 - Each faulty verdict costs a member one point, and it's removed exactly when that leaves it at its
@@ -194,9 +197,11 @@ The argument for a round is in src/round.stet.
 ## Where the proofs stop
 - Beyond the limit, nothing is promised about agreement, and several liars can cost a healthy node a
   point in each round.
-- Without witnesses, a penalty may never be cleared, and a silent node may never be removed. That can
-  happen within the limit. Glitches add up, however far apart, if too few rounds between them are voted
-  clean.
+- Without witnesses, a penalty may never be cleared, a removed node may never come back, and a silent node
+  may never be removed, even a critical one. That can happen within the limit. Glitches add up, however
+  far apart, if too few rounds between them are voted clean.
+- One false accuser can't give a healthy node a point, but it can stop that node from recovering, when it's
+  one of only three nodes that still send. A cluster of any size can shrink to that.
 - A heartbeat that several of the others miss, but not all, gets the same verdict everywhere, within the
   limit. Which verdict isn't one of the rules above.
 - The claims' own definitions have to be read, not proved: what a link delivers (bus.stet), lying,
