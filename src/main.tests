@@ -705,3 +705,42 @@ test "two accusers beside a burst can remove a critical node whose threshold is 
     expect rounds_with(run_command("{attack} --remove-at 5").stdout, "node 3 cleared") == [6]
   })
 }
+
+test "a burst that starts in a slot and ends without one is refused" with scenarios {
+  (others, burst) = each(("", "2.3-5"), ("--rounds 4 --burst 1.2", "2.3-2"))
+  with_tool(() => {
+    expect run_command("{others} --burst {burst}") == CommandResult {
+      exit_code: 2,
+      stderr: "voteout: --burst '{burst}': the end needs a round and a slot, as the start has a slot\n",
+    }
+  })
+}
+
+test "a burst from slot 3 to slot 5 costs nodes 3, 4 and 5 a point each" with scenarios {
+  chart = """
+    round  node 1   node 2   node 3   node 4   node 5
+        1  0        0        0        0        0
+        2  0        0        1 x      1 x      1 x
+        3  0        0        1 1/4    1 1/4    1 1/4
+        4  0        0        1 2/4    1 2/4    1 2/4
+        5  0        0        1 3/4    1 3/4    1 3/4
+        6  0        0        0        0        0        node 3 cleared; node 4 cleared; node 5 cleared
+    """
+  expect_chart("--rounds 6 --burst 2.3-2.5", chart)
+}
+
+test "a burst may run on to a slot of a later round, from a slot or a whole round" with scenarios {
+  chart = """
+    round  node 1   node 2   node 3   node 4   node 5
+        1  0        0        0        0        0
+        2  0 ?      0 ?      0 ?      0 ?      0 ?
+        3  0 ?      0 ?      0 ?      0 ?      0 ?
+        4  0 ?      0 ?      0 ?      0 ?      0 ?
+        5  0 ?      0 ?      0 ?      0 ?      0 ?
+        6  0        0        0        0        0
+        7  0 ?      0 ?      0 ?      0 ?      0 ?
+        8  1 x      1 x      0        0        0
+        9  1 1/4    1 1/4    0        0        0
+    """
+  expect_chart("--rounds 9 --burst 2.3-5.10 --burst 7-8.2", chart)
+}
