@@ -17,6 +17,40 @@ test "a burst is a round, a slot or a range of them" {
   expect parse_burst("3-5.1", 4) == Burst { first: whole, last: BusTime { round: 5, slot: 1 } }
 }
 
+// A time's first and last slot, counted from the start of the run, on a bus with four in a round.
+fn slots_of(round: Int, slot: Int?) -> (Int, Int) {
+  (4 * (round - 1) + (slot else 1), 4 * (round - 1) + (slot else 4))
+}
+
+fn written(round: Int, slot: Int?) -> Text {
+  if slot is some(number) { "{round}.{number}" } else { "{round}" }
+}
+
+// A lone number after a slot could be a round or another slot.
+test "a burst is accepted just if it reads one way, and forward, and it then covers just that" {
+  slots: List<Int?> = [none, 1, 2, 3, 4]
+  (first_round, first_slot) = (each(1..4), slots[each(0..5)])
+  (last_round, last_slot) = (each(1..4), slots[each(0..5)])
+  first = slots_of(first_round, first_slot).0
+  last = slots_of(last_round, last_slot).1
+  reads_two_ways = first_slot is not none and last_slot is none
+
+  text = "{written(first_round, first_slot)}-{written(last_round, last_slot)}"
+  burst = parse_burst(text, 2) catch Mistake(_) {
+    expect reads_two_ways or last < first
+    return
+  }
+
+  expect not reads_two_ways and first <= last
+  for round in 1..=4 {
+    links = faults.bus_in_round(round, 2, [burst], []).channels.map(channel => channel.links[0])
+    lost = links.map(link => not link.carries_heartbeat) + links.map(link => link.report is :lost)
+    for at, is_lost in lost {
+      expect is_lost == (first <= slots_of(round, at + 1).0 <= last)
+    }
+  }
+}
+
 test "a fault's clauses are optional, and come in any order" {
   expect parse_fault("1 silent", 4) == Fault { node: 0, symptom: :silent }
   expect parse_fault("2 accuses nobody", 4) == Fault { node: 1, symptom: :accuses([]) }
