@@ -120,13 +120,19 @@ to 2N.
 
 | Option | Effect |
 |-|-|
+| `--burst 4` | Every message of round 4 is lost. |
+| `--burst 4.7` | The message in slot 7 of round 4 is lost. |
 | `--burst 4-6` | Every message of rounds 4 to 6 is lost. |
+| `--burst 4-5.2` | The same, from the start of round 4 to slot 2 of round 5. |
 | `--burst 4.7-5.2` | The same, from slot 7 of round 4 to slot 2 of round 5. |
 | `--fault '2 silent from 3'` | Node 2's messages are lost, from round 3 on. |
 | `--fault '2 silent until 9 every 3'` | They're lost in rounds 1, 4 and 7. |
 | `--fault '2 silent to 1,3'` | Only nodes 1 and 3 miss them. |
 | `--fault '4 accuses 1,2'` | Node 4 reports that it missed nodes 1 and 2, and no others. |
 | `--fault '4 accuses nobody to 5'` | It tells node 5 that it missed nobody, and the others the truth. |
+
+A burst that starts in a slot needs a round and a slot at its end too, so `2.3-5` is refused. Write
+`2.3-2.5` for slots 3 to 5 of round 2, or `2.3-5.10` to go on to the end of round 5, with five nodes.
 
 A million rounds of five nodes take about 3 seconds, as does one round of a thousand, whatever is lost.
 Time grows as the cube of the number of nodes, and memory as its square: about 65 MB for a thousand.

@@ -34,7 +34,8 @@ data Options {
   // the fewest members to keep, from 0 to --nodes, whatever the faults; with no room to remove it,
   // a node is held as a member, even if it's dead
   keep: Int?,
-  bursts: List<Text>,  // interference: ROUND[.SLOT][-ROUND[.SLOT]]
+  // interference: ROUND, ROUND.SLOT, ROUND-ROUND, ROUND-ROUND.SLOT or ROUND.SLOT-ROUND.SLOT
+  bursts: List<Text>,
   // 'NODE silent' or 'NODE accuses NODES', then [from ROUND] [until ROUND] [every N] [to NODES]
   faults: List<Text>,
 }

@@ -363,6 +363,11 @@ test "the help gives the most nodes, and says what an undecided round does" with
   })
 }
 
+test "the help gives the forms of a burst" with scenarios {
+  forms = "ROUND, ROUND.SLOT, ROUND-ROUND, ROUND-ROUND.SLOT or ROUND.SLOT-ROUND.SLOT"
+  with_tool(() => { expect run_command("--help").stdout.contains(forms) })
+}
+
 test "the help explains --keep" with scenarios {
   with_tool(() => {
     help = run_command("--help").stdout

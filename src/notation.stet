@@ -5,11 +5,16 @@ import ./vote { NodeId }
 
 pub data Mistake { message: Text }
 
-// Reads FIRST or FIRST-LAST, where each is ROUND or ROUND.SLOT.
+// Reads FIRST or FIRST-LAST, where each is ROUND or ROUND.SLOT. After a slot, a lone number
+// could be a round or another slot, so that's refused.
 pub fn parse_burst(text: Str, node_count: Size) -> Burst {
   (first_text, last_text) = text.cut('-')
   first = parse_time(first_text, node_count)
   last = parse_time(last_text else first_text, node_count)
+  if first.slot is not none and last.slot is none {
+    fail Mistake { message: "the end needs a round and a slot, as the start has a slot" }
+  }
+
   if (last.round, last.slot else slots_per_round(node_count)) < (first.round, first.slot else 1) {
     fail Mistake { message: "it ends before it begins" }
   }

@@ -13,7 +13,7 @@ test "a burst is a round, a slot or a range of them" {
   slot = BusTime { round: 3, slot: 8 }
   expect parse_burst("3", 4) == Burst { first: whole, last: whole }
   expect parse_burst("3.8", 4) == Burst { first: slot, last: slot }
-  expect parse_burst("3.8-3", 4) == Burst { first: slot, last: whole }
+  expect parse_burst("3.8-3.8", 4) == Burst { first: slot, last: slot }
   expect parse_burst("3-5.1", 4) == Burst { first: whole, last: BusTime { round: 5, slot: 1 } }
 }
 
@@ -66,6 +66,8 @@ test "a fault's clauses are optional, and come in any order" {
 
 test "a mistake in a burst is named" {
   expect burst_mistake(each("5-4", "5.2-5.1")) == "it ends before it begins"
+  expect burst_mistake(each("3.8-3", "2.3-5", "2.3-1"))
+    == "the end needs a round and a slot, as the start has a slot"
   expect burst_mistake("1.9") == "there's no slot 9, as the last is 8"
   expect burst_mistake("1.0") == "expected a slot from 1 up, but found '0'"
   expect burst_mistake(each("", "3-")) == "expected a round from 1 up, but found ''"
