@@ -25,6 +25,8 @@
    and never while one with a lower penalty is removed.
 10. A node's threshold is `--remove-at`, or half of that, rounded up, if it's critical. It's the same at
     every node and for the whole run. No member is removed or held while its penalty is below it.
+11. The order of the bursts and faults on the command line never changes the answer.
+12. A burst or a fault doesn't slow the rounds before the first that it strikes in, or after the last.
 
 ## Other rules
 - The fault limit is the one that README.md states. Scores that split beyond it aren't repaired.

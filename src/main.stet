@@ -8,9 +8,10 @@ import ./bus { Bus }
 import ./census { Census }
 import ./chart { Chart }
 import ./cluster { Cluster, NodeCount }
-import ./faults { Burst, Fault, bus_in_round }
+import ./faults { Burst, Fault }
 import ./node { Node }
 import ./notation { Mistake, parse_burst, parse_fault, parse_nodes }
+import ./schedule { Schedule }
 import ./score { Policy, Positive, RemovalThreshold }
 import ./vote { NodeId }
 
@@ -53,7 +54,12 @@ Options is cli.Cli {
 // The first round in which each thing went wrong, if it did, and with --keep, a census.
 data Outcome { limit_exceeded_in: Int? = none, scores_split_in: Int? = none, census: Census? }
 
-fn run(options: Options, critical: [NodeId], bursts: [Burst], faults: [Fault]) -> Outcome {
+fn run(
+  options: Options,
+  critical: [NodeId],
+  take bursts: List<Burst>,
+  take faults: List<Fault>,
+) -> Outcome {
   claim if result.limit_exceeded_in is none { result.scores_split_in is none }
 
   policy = Policy {
@@ -66,11 +72,12 @@ fn run(options: Options, critical: [NodeId], bursts: [Burst], faults: [Fault]) -
 
   chart = Chart(options.nodes, options.rounds, policy, has_floor: options.keep is not none)
   var cluster = Cluster(options.nodes, policy)
+  var schedule = Schedule(options.rounds, bursts, faults)
   var outcome = Outcome { census: options.keep.map(_ => Census(options.nodes)) }
   Console.print(chart.heading())
   for round in 1..=options.rounds {
     before = copy cluster.nodes
-    verdicts = cluster.run_round(bus_in_round(round, options.nodes, bursts, faults))
+    verdicts = cluster.run_round(schedule.bus_in(round, options.nodes))
     for line in chart.round_lines(round, before, cluster.nodes, verdicts) { Console.print(line) }
     outcome.note(round, cluster)
   }

@@ -749,3 +749,50 @@ test "a burst may run on to a slot of a later round, from a slot or a whole roun
     """
   expect_chart("--rounds 9 --burst 2.3-5.10 --burst 7-8.2", chart)
 }
+
+test "bursts may come in any order, overlap, repeat or begin after the run" with scenarios {
+  chart = """
+    round  node 1   node 2   node 3   node 4   node 5
+        1  0        0        0        1 x      0
+        2  0        0        0        1 1/4    0
+        3  0        0        0        1 2/4    0
+        4  0 ?      0 ?      0 ?      1 ?      0 ?
+        5  0 ?      0 ?      0 ?      1 ?      0 ?
+        6  0 ?      0 ?      0 ?      1 ?      0 ?
+        7  1 x      1 x      1 x      1 3/4    0
+        8  1 1/4    1 1/4    1 1/4    0        0        node 4 cleared
+        9  1 2/4    1 2/4    1 2/4    0        0
+       10  1 3/4    1 3/4    1 3/4    0        0
+       11  0        0        0        0        0        node 1 cleared; node 2 cleared; node 3 cleared
+       12  1 x      0        0        0        0
+       13  1 1/4    0        0        0        0
+       14  1 2/4    0        0        0        0
+    """
+  arguments = "--rounds 14 --burst 30 --burst 12.1 --burst 5.2 --burst 4-7.3 --burst 1.4 "
+    + "--burst 5-6 --burst 12.1"
+  expect_chart(arguments, chart)
+}
+
+test "faults may come in any order, strike now and then or begin after the run" with scenarios {
+  chart = """
+    round  node 1   node 2   node 3   node 4   node 5
+        1  0        0        0        0        0
+        2  0        1 x      0        0        0
+        3  0        1 1/4    0        0        0
+        4  1 x      1 2/4    0        0        0
+        5  2 x      1 3/4    0        0        0
+        6  2 1/4    0        0        0        0        node 2 cleared
+        7  2 2/4    1 x      0        0        0
+        8  2 3/4    1 1/4    0        0        0
+        9  0        1 2/4    0        0        0        node 1 cleared
+       10  0        1 3/4    0        0        0
+       11  0        0        1 x      0        0        node 2 cleared
+       12  0        1 x      1 1/4    0        0
+       13  0        1 1/4    1 2/4    1 x      0
+       14  0        1 2/4    1 3/4    2 x      0
+    """
+  arguments = "--rounds 14 --fault '3 silent from 11 until 11' "
+    + "--fault '2 silent from 2 until 12 every 5' --fault '5 silent from 40' "
+    + "--fault '1 silent from 4 until 5' --fault '4 silent from 13'"
+  expect_chart(arguments, chart)
+}
