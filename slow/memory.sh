@@ -1,0 +1,33 @@
+#!/bin/sh
+# Measures the built program's memory on runs of a thousand nodes. Run it by hand, from the
+# project's top, after `stet build`. It needs GNU time.
+set -eu
+
+program=${PROGRAM:-tmp/main}
+folder=$(mktemp -d)
+trap 'rm -r "$folder"' EXIT
+
+# Runs with these options and the faults on standard input, one to a line, and fails if that takes
+# more than so many MB.
+expect_within() {
+  title=$1 limit=$2
+  shift 2
+  IFS='
+'
+  env time -f %M -o "$folder/peak" "$program" --nodes 1000 "$@" $(sed 's/^/--fault=/') \
+    > "$folder/out" || [ $? = 1 ]
+  peak=$(($(tail -n 1 "$folder/peak") / 1024))
+  echo "$title: $peak MB, where $limit are allowed"
+  [ "$peak" -le "$limit" ]
+}
+
+# Gives every node each of these symptoms.
+all_nodes() {
+  for node in $(seq 1000); do
+    for symptom in "$@"; do echo "$node $symptom"; done
+  done
+}
+
+all_nodes 'accuses 950,1000' | expect_within 'one lie each' 200 --rounds 1
+all_nodes 'accuses 1000' 'accuses 950' | expect_within 'two lies, highest first' 200 --rounds 1
+all_nodes 'accuses 950' 'accuses 1000' | expect_within 'two lies, lowest first' 200 --rounds 1
