@@ -31,3 +31,14 @@ all_nodes() {
 all_nodes 'accuses 950,1000' | expect_within 'one lie each' 200 --rounds 1
 all_nodes 'accuses 1000' 'accuses 950' | expect_within 'two lies, highest first' 200 --rounds 1
 all_nodes 'accuses 950' 'accuses 1000' | expect_within 'two lies, lowest first' 200 --rounds 1
+
+# However each node's lies are cut up and ordered, they take no more than one report of them all.
+for seed in 1 2 3; do
+  awk -v seed="$seed" 'BEGIN {
+    srand(seed)
+    for (i = 0; i < 4000 * seed; i++) {
+      fault = 1 + int(rand() * 1000) " accuses " 1000 - int(rand() * rand() * 1000)
+      print fault (rand() < 0.1 ? " to " 1 + int(rand() * 1000) : "") " from " 1 + int(rand() * 2)
+    }
+  }' | expect_within "drawn lies, with seed $seed" 200 --rounds 2
+done
