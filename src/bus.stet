@@ -78,7 +78,7 @@ pub fn Bus.forge_report(edit self, sender: NodeId, receiver: NodeId, lie: Report
   edit link = @channels[sender].links[receiver]
   match edit link.report {
     :intact => link.report = :forged(lie)
-    :forged(earlier) => earlier.missed.add_all(lie.missed)
+    :forged(earlier) => earlier.add_all(lie)
     :lost => {}
   }
 }

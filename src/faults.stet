@@ -167,6 +167,7 @@ fn Fault.inject(self, edit bus: Bus) {
     }
   }
 
+  lie = Report(if @symptom is :accuses(victims) { victims } else { [] })
   for receiver in 0..bus.channels.size {
     invariant every from in 0..bus.size() {
       every to in 0..bus.size() {
@@ -184,7 +185,7 @@ fn Fault.inject(self, edit bus: Bus) {
         bus.lose_heartbeat(@node, receiver)
         bus.lose_report(@node, receiver)
       }
-      :accuses(victims) => bus.forge_report(@node, receiver, Report(victims))
+      :accuses(_) => bus.forge_report(@node, receiver, lie)
     }
 
     prove shows_symptom((old bus).link(@node, receiver), bus.link(@node, receiver), @symptom)

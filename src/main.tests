@@ -796,3 +796,25 @@ test "faults may come in any order, strike now and then or begin after the run" 
     + "--fault '1 silent from 4 until 5' --fault '4 silent from 13'"
   expect_chart(arguments, chart)
 }
+
+test "accusations that overlap in time add up" with scenarios {
+  output = """
+    round  node 1   node 2   node 3   node 4   node 5
+        1  0        0        0        1 x      0
+        2  0        0        0        2 x      1 x      as seen by 1,2
+        2  0        0        0        2 x      0 ?      as seen by 3,4,5
+        3  0        0        0        2 ?      2 x      as seen by 1,2
+        3  0        0        0        2 ?      0 ?      as seen by 3,4,5
+        4  0        0        0        2 1/4    2 1/4    as seen by 1,2
+        4  0        0        0        2 1/4    0        as seen by 3,4,5
+        5  0        0        0        2 2/4    2 2/4    as seen by 1,2
+        5  0        0        0        2 2/4    0        as seen by 3,4,5
+
+    The fault limit was first exceeded in round 1.
+    The nodes' scores first differed in round 2.
+    """
+  arguments = "--rounds 5 --fault '1 accuses 5 from 2 until 3' --fault '1 accuses 4 until 2' "
+    + "--fault '2 accuses 4,5 until 4' --fault '3 accuses 4 until 3' "
+    + "--fault '3 accuses 5 from 2 until 3 to 1,2'"
+  expect_output(arguments, output, exit_code: 1)
+}

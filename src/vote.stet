@@ -17,6 +17,17 @@ pub fn Report.new(missed: [NodeId]) -> Report {
   report
 }
 
+// A set that has to grow doubles its room, and a bus can hold a million reports. So the narrower
+// set goes into the wider.
+pub fn Report.add_all(edit self, other: Report) {
+  if (other.missed.last() else 0) <= (@missed.last() else 0) {
+    @missed.add_all(other.missed)
+  } else {
+    narrower = replace(edit @missed, copy other.missed)
+    @missed.add_all(narrower)
+  }
+}
+
 // A row for each node, which is none if its report didn't arrive or doesn't count.
 pub type Table = List<Report?>
 

@@ -23,3 +23,12 @@ test "an absent report counts for neither side" {
 }
 
 test "one witness decides nothing" { expect verdict(each("xx??", "..??", "????")) == :undecided }
+
+test "reports add up, whichever names the higher node" {
+  (a, b) = (each(0, 63, 64, 999), each(0, 63, 64, 999))
+  var report = Report([])
+  report.add_all(Report([a, 1]))
+  report.add_all(Report([]))
+  report.add_all(Report([2, b]))
+  expect report == Report([1, 2, a, b])
+}
