@@ -42,3 +42,7 @@ for seed in 1 2 3; do
     }
   }' | expect_within "drawn lies, with seed $seed" 200 --rounds 2
 done
+
+# Each of the first 500 nodes is silent to 500 others, so nearly every node has a view of its own.
+for node in $(seq 500); do echo "$node silent to $(seq -s , "$node" $((node + 499)))"; done |
+  expect_within 'a view for each node' 70 --rounds 3
