@@ -46,3 +46,23 @@ done
 # Each of the first 500 nodes is silent to 500 others, so nearly every node has a view of its own.
 for node in $(seq 500); do echo "$node silent to $(seq -s , "$node" $((node + 499)))"; done |
   expect_within 'a view for each node' 70 --rounds 3
+
+# Each of the first 500 nodes is silent to a drawn half, and the other nodes' reports are lost. So
+# the nodes disagree on some hundreds of scores, and on who is removed.
+draw_views() {
+  awk -v seed="$1" 'BEGIN {
+    srand(seed)
+    for (node = 1; node <= 500; node++) {
+      receivers = node
+      for (other = 1; other <= 1000; other++) if (rand() < 0.5) receivers = receivers "," other
+      print node " silent to " receivers
+    }
+  }'
+}
+
+# Views take next to no memory, however many there are and however long their lines.
+bursts='--burst 1.1501-1.2000 --burst 2.1501-2.2000'
+draw_views 1 | expect_within 'drawn views' 70 --rounds 2 $bursts
+draw_views 2 | expect_within 'drawn views, with removals' 70 --rounds 2 $bursts --remove-at 2 --keep 800
+draw_views 3 | expect_within 'drawn views, with the widest columns' 70 --rounds 2 $bursts \
+  --remove-at 9223372036854775807 --clear-after 9223372036854775807
