@@ -45,7 +45,7 @@ done
 
 # Each of the first 500 nodes is silent to 500 others, so nearly every node has a view of its own.
 for node in $(seq 500); do echo "$node silent to $(seq -s , "$node" $((node + 499)))"; done |
-  expect_within 'a view for each node' 70 --rounds 3
+  expect_within 'a view for each node' 75 --rounds 3
 
 # Each of the first 500 nodes is silent to a drawn half, and the other nodes' reports are lost. So
 # the nodes disagree on some hundreds of scores, and on who is removed.
@@ -60,9 +60,10 @@ draw_views() {
   }'
 }
 
-# Views take next to no memory, however many there are and however long their lines.
+# Views take next to no memory, however many there are and however long their lines. The faults'
+# own lists of nodes take 5 MB.
 bursts='--burst 1.1501-1.2000 --burst 2.1501-2.2000'
-draw_views 1 | expect_within 'drawn views' 70 --rounds 2 $bursts
-draw_views 2 | expect_within 'drawn views, with removals' 70 --rounds 2 $bursts --remove-at 2 --keep 800
-draw_views 3 | expect_within 'drawn views, with the widest columns' 70 --rounds 2 $bursts \
+draw_views 1 | expect_within 'drawn views' 75 --rounds 2 $bursts
+draw_views 2 | expect_within 'drawn views, with removals' 75 --rounds 2 $bursts --remove-at 2 --keep 800
+draw_views 3 | expect_within 'drawn views, with the widest columns' 75 --rounds 2 $bursts \
   --remove-at 9223372036854775807 --clear-after 9223372036854775807

@@ -1,6 +1,7 @@
 // The chart that the command prints: a column for each node's score, and a line for each round.
 import ./node { Node }
 import ./score { Policy, Score, Verdict }
+import ./vote { NodeId }
 
 pub type Chart { node_count: Size, policy: Policy, round_width: Size, cell_width: Size }
 
@@ -23,52 +24,90 @@ pub fn Chart.heading(self) -> Text {
   @line("round", List.filled_by(@node_count, id => "node {id + 1}"), [])
 }
 
-// One node's account of a round.
-data View { cells: List<Text>, events: List<Text> }
+type Event = removed | readmitted | cleared | held
 
-// One line if all nodes agree on the round, and otherwise a line for each view of it.
-pub fn Chart.round_lines(
+// What a line says of one node. Two entries are equal just if they read the same.
+data Entry { score: Score, verdict: Verdict, event: Event? }
+
+// Prints one line if all nodes agree on the round, and otherwise a line for each view of it. A
+// thousand views have a million cells, so only one line's text is held at a time.
+pub fn Chart.print_round(
   self,
   round: Int,
   before: [Node],
   now: [Node],
   verdicts: [List<Verdict>],
-) -> List<Text> {
-  var holders = Map<View, List<Text>>()
-  for id, node in now {
-    view = @view(before[id].scores, node.scores, verdicts[id])
-    holders.get_or_insert(view, []).push("{id + 1}")
-  }
+  print: fn(Text),
+) {
+  views = group_by_view(now.size, (viewer, id) => {
+    @entry(id, before[viewer].scores[id], now[viewer].scores[id], verdicts[viewer][id])
+  })
 
-  var lines = List<Text>()
-  for view, names in holders {
-    var notes = copy view.events
-    if holders.size > 1 { notes.insert(0, "as seen by {names.join(",")}") }
-    lines.push(@line("{round}", view.cells, notes))
-  }
+  for holders in views {
+    viewer = holders[0]
+    var cells = List<Text>(), notes = List<Text>()
+    if views.size > 1 {
+      notes.push("as seen by {holders.map(id => "{id + 1}").join(",")}")
+    }
 
-  lines
+    for id, score in now[viewer].scores {
+      entry = @entry(id, before[viewer].scores[id], score, verdicts[viewer][id])
+      cells.push(@cell(entry.score, entry.verdict))
+      if entry.event is some(event) { notes.push("node {id + 1} {event.name}") }
+    }
+
+    print(@line("{round}", cells, notes))
+  }
 }
 
-fn Chart.view(self, before: [Score], now: [Score], verdicts: [Verdict]) -> View {
-  var view = View { cells: [], events: [] }
-  for id, score in now {
-    view.cells.push(@cell(score, verdicts[id]))
-    if event(before[id], score) is some(name) {
-      view.events.push("node {id + 1} {name}")
-    } else if score.is_held(@policy, id) and not before[id].is_held(@policy, id) {
-      view.events.push("node {id + 1} held")
+// Groups the nodes that have the same entry for every node, in order of their numbers. It starts
+// with one group. In each column, those who differ from the first of their group form a new one.
+fn group_by_view(node_count: Size, entry: fn(NodeId, NodeId) -> Entry) -> List<List<NodeId>> {
+  var groups: List<List<NodeId>> = [List.filled_by(node_count, viewer => viewer)]
+  for id in 0..node_count {
+    var at = 0
+    while at < groups.size {
+      if groups[at].size > 1 {
+        first = entry(groups[at][0], id)
+        others = groups[at][1..].filter(viewer => entry(viewer, id) != first)
+        if not others.is_empty() {
+          groups[at].retain(viewer => entry(viewer, id) == first)
+          groups.push(others)
+        }
+      }
+
+      at += 1
     }
   }
 
-  view
+  groups.sort_by_int(group => group[0])
+  groups
 }
 
-table event(before: Score, now: Score) -> Str? {
-  :clear or :penalized(_, _) | :removed(_) => "removed"
-  :removed(_)                | :clear      => "readmitted"
-  :penalized(_, _)           | :clear      => "cleared"
-  _                          | _           => none
+fn Chart.entry(self, id: NodeId, before: Score, now: Score, verdict: Verdict) -> Entry {
+  is_newly_held = now.is_held(@policy, id) and not before.is_held(@policy, id)
+  Entry {
+    // Only a clean verdict shows the clean run.
+    score: if verdict is :clean { now } else { without_run(now) },
+    verdict,
+    event: event(before, now, is_newly_held),
+  }
+}
+
+fn without_run(score: Score) -> Score {
+  match score {
+    :clear => :clear
+    :penalized(penalty, _) => :penalized(penalty, 0)
+    :removed(_) => :removed(0)
+  }
+}
+
+table event(before: Score, now: Score, is_newly_held: Bool) -> Event? {
+  :clear or :penalized(_, _) | :removed(_) | _    => :removed
+  :removed(_)                | :clear      | _    => :readmitted
+  :penalized(_, _)           | :clear      | _    => :cleared
+  _                          | _           | true => :held
+  _                          | _           | _    => none
 }
 
 fn Chart.cell(self, score: Score, verdict: Verdict) -> Text {

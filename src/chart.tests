@@ -24,6 +24,18 @@ test "with a floor, columns fit a penalty of a point for each round, and never g
     == "round  node 1     node 2"
 }
 
+fn Chart.round_lines(
+  self,
+  round: Int,
+  before: [Node],
+  now: [Node],
+  verdicts: [List<Verdict>],
+) -> List<Text> {
+  var lines = List<Text>()
+  @print_round(round, before, now, verdicts, line => lines.push(line))
+  lines
+}
+
 test "nodes that agree share a line" {
   chart = Chart(3, 20, strict)
   var remover = Node(3, strict), keeper = Node(3, strict)
@@ -41,4 +53,15 @@ test "nodes that agree share a line" {
     "    7  0        out x    0        as seen by 1,3; node 2 removed",
     "    7  0        0        0        as seen by 2",
   ]
+}
+
+test "nodes share a line if their scores differ only in a clean run that isn't shown" {
+  var ahead = Node(3, strict)
+  _ = ahead.finish_round(List.filled(3, some(Report([1]))))
+  behind = copy ahead
+  _ = ahead.finish_round(List.filled(3, some(Report([]))))
+  nodes = [ahead, behind, ahead]
+  expect Chart(3, 20, strict)
+      .round_lines(7, nodes, nodes, List.filled(3, List.filled(3, :undecided)))
+    == ["    7  0 ?      1 ?      0 ?"]
 }

@@ -78,7 +78,7 @@ fn run(
   for round in 1..=options.rounds {
     before = copy cluster.nodes
     verdicts = cluster.run_round(schedule.bus_in(round, options.nodes))
-    for line in chart.round_lines(round, before, cluster.nodes, verdicts) { Console.print(line) }
+    chart.print_round(round, before, cluster.nodes, verdicts, line => Console.print(line))
     outcome.note(round, cluster)
   }
 
