@@ -161,6 +161,19 @@ two-faced, and its report reaches everybody.
 - A false accuser isn't punished. Three nodes can't outvote one, so there it can keep a penalty from
   clearing, and distant glitches then add up: `--nodes 3 --fault '3 accuses 1' --burst 2.1 --burst 10.1
   --burst 18.1`.
+- A deaf node is never removed, even a critical one, since the others still hear it. It can also keep a
+  dead node as a member. Here node 1 hears no other node, which is beyond the limit. It never gains a
+  point, and keeps node 5 after the others have removed it: `--critical 1 --fault '2 silent to 1'
+  --fault '3 silent to 1' --fault '4 silent to 1' --fault '5 silent to 1' --fault '5 silent from 2'`.
+- Beyond the limit, liars can readmit a dead node, since a report vouches for every node that it doesn't
+  accuse. Here nodes 4 and 5 never send anything, and are back in round 8:
+  `--fault '4 silent' --fault '5 silent' --fault '1 accuses 3 from 4' --fault '2 accuses 3 from 4'`.
+- Within the limit, regular interference can keep a healthy node out for ever, since each undecided round
+  restarts its probation. Here two glitches remove node 2, and then every fifth round is lost:
+  `--rounds 1000 --critical 2 --burst 1.2 --burst 2.2 $(seq -f '--burst=%.0f' 5 5 1000)`.
+- Without `--keep`, short bursts can remove every node, and the closing lines don't say so:
+  `--burst 1.1-1.5 --burst 2.1-2.5 --burst 3.1-3.5`. `--keep 0` reports it, as
+  `Fewest members: 0, first in round 3.`
 
 ## What's proved
 These hold for any number of nodes, any thresholds, any critical nodes and any `--keep` that the command

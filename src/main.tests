@@ -818,3 +818,59 @@ test "accusations that overlap in time add up" with scenarios {
     + "--fault '3 accuses 5 from 2 until 3 to 1,2'"
   expect_output(arguments, output, exit_code: 1)
 }
+
+test "a deaf node is never removed, and keeps a dead node as a member" with scenarios {
+  deafness = [2, 3, 4, 5].map(node => "--fault '{node} silent to 1'").join(" ")
+  ending = """
+       20  0 ?      0 ?      0 ?      0 ?      0 ?      as seen by 1
+       20  0        0        0        0        out x    as seen by 2,3,4,5
+
+    The fault limit was first exceeded in round 1.
+    The nodes' scores first differed in round 2.
+    """
+  with_tool(() => {
+    result = run_command("--critical 1 {deafness} --fault '5 silent from 2'")
+    expect result.exit_code == 1 and result.stdout.ends_with("{ending}\n")
+    expect not result.stdout.contains("node 1 removed")
+  })
+}
+
+test "beyond the limit, liars can readmit dead nodes" with scenarios {
+  output = """
+    round  node 1   node 2   node 3   node 4   node 5
+        1  0        0        0        1 x      1 x
+        2  0        0        0        2 x      2 x
+        3  0        0        0        out x    out x    node 4 removed; node 5 removed
+        4  0        0        1 x      out 1/5  out 1/5
+        5  0        0        2 x      out 2/5  out 2/5
+        6  0        0        out x    out 3/5  out 3/5  node 3 removed
+        7  0        0        out x    out 4/5  out 4/5
+        8  0        0        out x    0        0        node 4 readmitted; node 5 readmitted
+
+    The fault limit was first exceeded in round 4.
+    All nodes held identical scores throughout.
+    """
+  arguments = "--rounds 8 --fault '4 silent' --fault '5 silent' --fault '1 accuses 3 from 4' "
+    + "--fault '2 accuses 3 from 4'"
+  expect_output(arguments, output)
+}
+
+test "interference in every fifth round keeps a healthy node out" with scenarios {
+  interference = List.filled_by(20, at => "--burst {5 * (at + 1)}").join(" ")
+  with_tool(() => {
+    result = run_command("--rounds 100 --critical 2 --burst 1.2 --burst 2.2 {interference}")
+    expect result.exit_code == 0 and result.stdout.ends_with(all_well)
+    expect rounds_with(result.stdout, "node 2 removed") == [2]
+    expect rounds_with(result.stdout, "readmitted") == []
+  })
+}
+
+test "short bursts can remove every node, and only --keep's closing lines say so" with scenarios {
+  bursts = "--burst 1.1-1.5 --burst 2.1-2.5 --burst 3.1-3.5"
+  with_tool(() => {
+    result = run_command(bursts)
+    expect result.exit_code == 0 and result.stdout.ends_with(all_well)
+    expect rounds_with(result.stdout, "out x    out x    out x    out x    out x") == [3]
+    expect run_command("{bursts} --keep 0").stdout.contains("Fewest members: 0, first in round 3.")
+  })
+}
