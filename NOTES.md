@@ -1,9 +1,7 @@
 # Notes
 
 ## Open questions
-- What should `--critical` do with `--remove-at 2`? Half of that is 1, so one burst would retire a healthy
-  critical node, against rule 5. The two are refused together for now, as `--remove-at 1` is. The other
-  way to keep rule 5 is to accept them with a threshold of 2, but `--critical` would then do nothing.
+None.
 
 ## Rules that must always hold
 1. Within the fault limit, all nodes hold identical scores, and hold or remove a unit in the same round.
@@ -30,9 +28,9 @@
 
 ## Other rules
 - The fault limit is the one that README.md states. Scores that split beyond it aren't repaired.
-- A threshold of 1 is refused: that's `--remove-at 1`, or `--remove-at 2` with `--critical`. A threshold
-  of 2 is allowed, though several accusers beside a burst can then remove a healthy node. A critical node
-  has that threshold at `--remove-at` 3, the default, and 4.
+- A threshold of 1 is refused: that's `--remove-at 1`, or `--remove-at 2` with `--critical`, which could
+  only keep rule 5 by doing nothing. A threshold of 2 is allowed, though several accusers beside a burst
+  can then remove a healthy node. A critical node has that threshold at `--remove-at` 3, the default, and 4.
 - Removed nodes vote when fewer than three members' reports arrive, so that recovered nodes can take
   over from the last members.
 - A tie is undecided, however often it happens, so a node that exactly half of the others miss gains no

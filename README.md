@@ -135,8 +135,14 @@ A burst that starts in a slot needs a round and a slot at its end too, so `2.3-5
 `2.3-2.5` for slots 3 to 5 of round 2, or `2.3-5.10` to go on to the end of round 5, with five nodes.
 
 A million rounds of five nodes take about 3 seconds, as does one round of a thousand, whatever is lost.
-Time grows as the cube of the number of nodes, and memory as its square: about 65 MB for a thousand.
-Each accuser adds up to a bit for each pair of nodes, which makes about 200 MB if all thousand accuse.
+Five nodes take two or three times as long if each has a view of its own to print. A burst or a fault
+takes time only from the first round that it strikes in to the last. So tens of thousands of short ones
+add little, in any order, but thousands that last the whole run do slow it.
+
+Time grows as the cube of the number of nodes, and memory as its square: about 65 MB for a thousand,
+however many views they have. Each accuser adds up to a bit for each pair of nodes, however its lies
+overlap, which makes about 200 MB if all thousand accuse. The options take memory too: 5 MB for 500
+faults that each name 500 nodes, and up to 30 MB for a command line of 2 MB.
 
 ## The fault limit
 Any amount may be lost, so long as all nodes see the same losses. In a round where some node *lies* (a
@@ -204,8 +210,10 @@ single round:
 Also proved:
 - Each faulty verdict costs a member one point, and it's removed exactly when that leaves it at its
   threshold or above, unless it's spared (score.stet).
-- Once they're parsed, bursts and faults lose and forge just the messages that Faults describes
-  (faults.stet).
+- Once they're parsed, bursts and faults lose and forge just the messages that Faults describes, in each
+  round and whatever their order (faults.stet, schedule.stet).
+- A round is given only the bursts and faults that have begun and aren't over, and a fault is over after
+  its last strike in the run (timeline.stet, schedule.stet). The time that this saves is only tested.
 - A round is found to be within the fault limit exactly when it is, going by what its messages say when
   they arrive (limit.stet, conduct.stet).
 - A run that's found to be within the limit throughout is never found to have split (main.stet).
@@ -239,3 +247,9 @@ The argument for a round is in src/round.stet.
   With `--keep`, a run in which a thousand nodes are due at once. With `--critical`, a run of a thousand
   nodes of which half are critical, and that it's refused with `--remove-at 2`.
 - That bursts, silence and lies don't make a round of a thousand nodes many times slower than a quiet one.
+- That thousands of short bursts or faults, in any order, don't make a long run several times slower,
+  even beside one that lasts throughout.
+- Which bursts are refused, and which slots the others cover, for every range within three rounds of two
+  nodes.
+- Memory, with overlapping accusations and with a thousand views. The gate doesn't measure it: run
+  slow/memory.sh by hand, after `stet build`.
