@@ -31,8 +31,10 @@ spec fn are_timed_faults(entries: [Timed<Fault>], faults: [Fault], rounds: Int) 
   }
 }
 
+// It strikes in that round of the run, or hasn't begun by the end, and it strikes in no later one.
 spec fn is_over_after(fault: Fault, last_round: Int, rounds: Int) -> Bool {
-  every round in 1..=rounds { round <= last_round or not fault.is_active(round) }
+  (last_round <= rounds and fault.is_active(last_round) or last_round == fault.first_round)
+    and every round in 1..=rounds { round <= last_round or not fault.is_active(round) }
 }
 
 pub fn Schedule.new(
@@ -68,7 +70,6 @@ pub fn Schedule.new(
 // The last of these rounds in which the fault strikes, or its first round if that's beyond them.
 fn last_strike(fault: Fault, rounds: Positive) -> Int {
   claim is_over_after(fault, result, rounds)
-  claim result == fault.first_round or result <= rounds and fault.is_active(result)
 
   length = max(min(fault.last_round else rounds, rounds) - fault.first_round, 0)
   fault.first_round + length - length % fault.period
