@@ -203,9 +203,9 @@ single round:
 | 7. Clearing | A member's penalty is cleared exactly when it has had `--clear-after` clean verdicts since its latest faulty one, whatever undecided rounds fall among them. A node that always has that many between one faulty verdict and the next is never removed, and never has more than one point. | score.stet |
 | 7. Pauses | The `--clear-after` rounds that clear a member's penalty, as under Recovery, needn't be in a row. They can be interrupted by rounds in which every report is lost, or in which its heartbeat reaches everybody and liars are few. | runs.stet |
 | 8. The floor | No node ever counts fewer than K members, within the fault limit or beyond it. | node.stet |
-| 9. Sparing | Only a due member is removed. A due member stays only in a round that ends with exactly K members. It never stays while one with a lower penalty is removed, or one with the same penalty and a lower number. | floor.stet, cluster.stet |
-| 10. Thresholds | A critical node's threshold is half of `--remove-at`, rounded up, which is always lower and never 1. The others' is `--remove-at`. All nodes use the same thresholds, in every round. | score.stet, cluster.stet |
-| 10. Removal | No member is removed or held while its penalty is below its own threshold. One that's voted faulty, and is then at its threshold or above, is removed in that round if there's room. | score.stet, cluster.stet |
+| 8. Sparing | Only a due member is removed. A due member stays only in a round that ends with exactly K members. It never stays while one with a lower penalty is removed, or one with the same penalty and a lower number. | floor.stet, cluster.stet |
+| 9. Thresholds | A critical node's threshold is half of `--remove-at`, rounded up, which is always lower and never 1. The others' is `--remove-at`. All nodes use the same thresholds, in every round. | score.stet, cluster.stet |
+| 9. Removal | No member is removed or held while its penalty is below its own threshold. One that's voted faulty, and is then at its threshold or above, is removed in that round if there's room. | score.stet, cluster.stet |
 
 Also proved:
 - Each faulty verdict costs a member one point, and it's removed exactly when that leaves it at its
