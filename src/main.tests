@@ -3,10 +3,35 @@ import server/scenarios { CommandResult, run_command }
 import ./model { random_model, random_model_with_critical, random_model_with_floor }
 import ./transcript { command_line, expected_result }
 
-fn with_tool(scene: fn()) { scenarios.run(main, autostart: false, scene) }
+fn run_voteout(arguments: Str) -> CommandResult {
+  var result = CommandResult {}
+  scenarios.run(main, autostart: false, () => { result = run_command(arguments) })
+  result
+}
 
+// What a run prints, without the last newline. It has to end with this code, and report no error.
+fn output_of(arguments: Str, exit_code: Int = 0) -> Text {
+  result = run_voteout(arguments)
+  expect result.exit_code == exit_code and result.stderr == "" and result.stdout.ends_with("\n")
+  result.stdout.trim_suffix("\n")
+}
+
+// The message for a command line that has to be refused, with exit code 2 and no chart.
+fn refusal_of(arguments: Str) -> Text {
+  result = run_voteout(arguments)
+  expect result.exit_code == 2 and result.stdout == ""
+  result.stderr
+}
+
+// What follows the chart of a run that keeps the fault limit.
 const all_well =
-  "\n\nEvery round was within the fault limit.\nAll nodes held identical scores throughout.\n"
+  "\n\nEvery round was within the fault limit.\nAll nodes held identical scores throughout."
+
+// The heading is line 0, so while the nodes agree, a round's line has its number.
+fn rounds_with(chart: Str, event: Str) -> List<Int> {
+  lines = chart.lines()
+  List.filled_by(lines.size, round => round).filter(round => lines[round].contains(event))
+}
 
 test "a burst is forgiven, and a lasting fault leads to removal and probation" with scenarios {
   chart = """
@@ -20,35 +45,18 @@ test "a burst is forgiven, and a lasting fault leads to removal and probation" w
         7  0        0        0        0        node 4 readmitted
     """
   settings = "--nodes 4 --rounds 7 --remove-at 2 --clear-after 2 --probation 2"
-  with_tool(() => {
-    expect run_command("{settings} --burst 1.2 --burst 5 --fault '4 silent from 2 until 3'")
-      == CommandResult { stdout: chart + all_well }
-  })
-}
-
-// Runs a command that keeps the fault limit.
-fn expect_chart(arguments: Str, chart: Str) {
-  with_tool(() => {
-    expect run_command(arguments) == CommandResult { stdout: chart + all_well }
-  })
+  expect output_of("{settings} --burst 1.2 --burst 5 --fault '4 silent from 2 until 3'")
+    == chart + all_well
 }
 
 test "a healthy node is cleared after each of three glitches 100 rounds apart" with scenarios {
   company = each("--nodes 3", "--fault '4 silent' --fault '5 silent'")
   bursts = "--burst 2.1 --burst 102.1 --burst 202.1"
-  with_tool(() => {
-    result = run_command("{company} --rounds 300 --fault '3 silent every 4' {bursts}")
-    expect result.exit_code == 0 and result.stdout.ends_with(all_well)
-    expect rounds_with(result.stdout, "node 1 removed") == []
-    expect rounds_with(result.stdout, "node 1 cleared") == [7, 107, 207]
-    expect rounds_with(result.stdout, "node 3 removed") == [9]
-  })
-}
-
-// The heading is line 0, so while the nodes agree, a round's line has its number.
-fn rounds_with(chart: Str, event: Str) -> List<Int> {
-  lines = chart.lines()
-  List.filled_by(lines.size, round => round).filter(round => lines[round].contains(event))
+  output = output_of("{company} --rounds 300 --fault '3 silent every 4' {bursts}")
+  expect output.ends_with(all_well)
+  expect rounds_with(output, "node 1 removed") == []
+  expect rounds_with(output, "node 1 cleared") == [7, 107, 207]
+  expect rounds_with(output, "node 3 removed") == [9]
 }
 
 test "among three nodes, a flaky one doesn't make another's glitches add up" with scenarios {
@@ -79,10 +87,9 @@ test "among three nodes, a flaky one doesn't make another's glitches add up" wit
        23  0        0        out 2/5  node 1 cleared
        24  0        0        out 3/5
     """
-  expect_chart(
-    "--nodes 3 --rounds 24 --fault '3 silent every 4' --burst 2.1 --burst 10.1 --burst 18.1",
-    chart,
-  )
+  arguments =
+    "--nodes 3 --rounds 24 --fault '3 silent every 4' --burst 2.1 --burst 10.1 --burst 18.1"
+  expect output_of(arguments) == chart + all_well
 }
 
 test "among five nodes of which two have died, a flaky one doesn't stop a clearing" with scenarios {
@@ -99,10 +106,9 @@ test "among five nodes of which two have died, a flaky one doesn't stop a cleari
         9  0 ?      0 ?      out x    out x    out x    node 3 removed
        10  0        0        out 1/5  out x    out x
     """
-  expect_chart(
-    "--rounds 10 --fault '4 silent' --fault '5 silent' --fault '3 silent every 4' --burst 2.1",
-    chart,
-  )
+  arguments =
+    "--rounds 10 --fault '4 silent' --fault '5 silent' --fault '3 silent every 4' --burst 2.1"
+  expect output_of(arguments) == chart + all_well
 }
 
 test "a clean stretch outlasts any number of undecided rounds, and they don't count"
@@ -120,7 +126,7 @@ test "a clean stretch outlasts any number of undecided rounds, and they don't co
         9  0 ?      1 ?      0 ?      0 ?      0 ?
        10  0        0        0        0        0        node 2 cleared
     """
-  expect_chart("--rounds 10 --burst 1.2 --burst 5-9", chart)
+  expect output_of("--rounds 10 --burst 1.2 --burst 5-9") == chart + all_well
 }
 
 test "a fault restarts a clean stretch that was paused" with scenarios {
@@ -138,7 +144,7 @@ test "a fault restarts a clean stretch that was paused" with scenarios {
        10  0        2 3/4    0        0        0
        11  0        0        0        0        0        node 2 cleared
     """
-  expect_chart("--rounds 11 --burst 1.2 --burst 3 --burst 6.2 --burst 7", chart)
+  expect output_of("--rounds 11 --burst 1.2 --burst 3 --burst 6.2 --burst 7") == chart + all_well
 }
 
 test "an undecided round pauses a member's stretch, but restarts a probation" with scenarios {
@@ -157,7 +163,8 @@ test "an undecided round pauses a member's stretch, but restarts a probation" wi
        11  0        0        0        0        out 4/5
        12  0        0        0        0        0        node 5 readmitted
     """
-  expect_chart("--rounds 12 --fault '5 silent until 3' --burst 4.2 --burst 7", chart)
+  arguments = "--rounds 12 --fault '5 silent until 3' --burst 4.2 --burst 7"
+  expect output_of(arguments) == chart + all_well
 }
 
 test "a tie pauses a clean stretch too" with scenarios {
@@ -171,17 +178,16 @@ test "a tie pauses a clean stretch too" with scenarios {
         6  0        1 3/4    0        0        0
         7  0        0        0        0        0        node 2 cleared
     """
-  expect_chart("--rounds 7 --burst 1.2 --fault '2 silent from 3 until 4 to 1,3'", chart)
+  arguments = "--rounds 7 --burst 1.2 --fault '2 silent from 3 until 4 to 1,3'"
+  expect output_of(arguments) == chart + all_well
 }
 
 test "a false accuser changes nothing" with scenarios {
-  with_tool(() => {
-    expect run_command("--nodes 4 --fault '4 accuses 1,2,3'") == run_command("--nodes 4")
-  })
+  expect output_of("--nodes 4 --fault '4 accuses 1,2,3'") == output_of("--nodes 4")
 }
 
 test "a split beyond the fault limit is shown, and exits with 1" with scenarios {
-  chart = """
+  output = """
     round  node 1   node 2   node 3   node 4
         1  0        0        0        0
         2  0        0        0        0 ?      as seen by 1
@@ -195,138 +201,101 @@ test "a split beyond the fault limit is shown, and exits with 1" with scenarios 
     The nodes' scores first differed in round 2.
     """
   two_faced = "--fault '4 silent from 2 to 2,3' --fault '3 silent to 1'"
-  with_tool(() => {
-    expect run_command("--nodes 4 --rounds 3 {two_faced}")
-      == CommandResult { exit_code: 1, stdout: "{chart}\n" }
-  })
+  expect output_of("--nodes 4 --rounds 3 {two_faced}", exit_code: 1) == output
 }
 
 test "a split is reported, whichever node's score it's about" with scenarios {
   (subject, witness, other, outsider) = each((1, 2, 3, 4), (2, 3, 4, 1), (3, 4, 1, 2), (4, 1, 2, 3))
   faults = "--fault '{subject} silent to {witness},{other}' --fault '{other} silent to {outsider}'"
-  with_tool(() => {
-    result = run_command("--nodes 4 --rounds 1 {faults}")
-    expect result.exit_code == 1 and result.stdout.ends_with("first differed in round 1.\n")
-  })
+  output = output_of("--nodes 4 --rounds 1 {faults}", exit_code: 1)
+  expect output.ends_with("first differed in round 1.")
 }
 
 test "a wrong command line exits with 2, and prints no chart" with scenarios {
-  with_tool(() => {
-    expect run_command("--fault '6 silent'") == CommandResult {
-      exit_code: 2,
-      stderr: "voteout: --fault '6 silent': there's no node 6, as the last is 5\n",
-    }
+  expect refusal_of("--fault '6 silent'")
+    == "voteout: --fault '6 silent': there's no node 6, as the last is 5\n"
 
-    for arguments in [
-      "--nodes 2",
-      "--nodes 9223372036854775807",
-      "--rounds 0",
-      "--remove-at 0",
-      "--clear-after 0",
-      "--probation 0",
-      "--burst 1.11",
-    ] {
-      refusal = run_command(arguments)
-      expect refusal.exit_code == 2 and refusal.stdout == ""
-      expect refusal.stderr.contains(arguments.cut(' ').0)
-    }
-  })
+  for arguments in [
+    "--nodes 2",
+    "--nodes 9223372036854775807",
+    "--rounds 0",
+    "--remove-at 0",
+    "--clear-after 0",
+    "--probation 0",
+    "--burst 1.11",
+  ] {
+    expect refusal_of(arguments).contains(arguments.cut(' ').0)
+  }
 }
 
 test "more than a thousand nodes are refused, with the limit" with scenarios {
   nodes = each("1001", "100000", "9223372036854775807", "99999999999999999999")
-  with_tool(() => {
-    refusal = run_command("--nodes {nodes} --rounds 1")
-    expect refusal.exit_code == 2 and refusal.stdout == ""
-    expect refusal.stderr.contains("--nodes") and refusal.stderr.contains("1000")
-  })
+  refusal = refusal_of("--nodes {nodes} --rounds 1")
+  expect refusal.contains("--nodes") and refusal.contains("1000")
 }
 
 test "--keep is refused unless it's from 0 to the number of nodes" with scenarios {
   keep = each("5", "1001", "-1", "99999999999999999999", "1.5", "all", "")
-  with_tool(() => {
-    refusal = run_command("--nodes 4 --keep {keep}")
-    expect refusal.exit_code == 2 and refusal.stdout == "" and refusal.stderr.contains("--keep")
-  })
+  expect refusal_of("--nodes 4 --keep {keep}").contains("--keep")
 }
 
 test "--keep may be every node, whichever option comes first" with scenarios {
-  with_tool(() => { expect run_command("--keep 7 --nodes 7").exit_code == 0 })
+  expect output_of("--keep 7 --nodes 7").contains("Fewest members: 7,")
 }
 
 test "a threshold that would let one burst remove every node is refused" with scenarios {
-  with_tool(() => {
-    refusal = run_command("--remove-at 1 --burst 2.1-2.5")
-    expect refusal.exit_code == 2 and refusal.stdout == ""
-    expect refusal.stderr.contains("at least 2")
+  expect refusal_of("--remove-at 1 --burst 2.1-2.5").contains("at least 2")
 
-    lowest = run_command("--remove-at 2 --burst 2.1-2.5")
-    expect lowest.stdout.contains("1 x      1 x      1 x      1 x      1 x\n")
-    expect lowest.exit_code == 0 and not lowest.stdout.contains("removed")
-  })
+  lowest = output_of("--remove-at 2 --burst 2.1-2.5")
+  expect lowest.contains("1 x      1 x      1 x      1 x      1 x\n")
+  expect not lowest.contains("removed")
 }
 
 test "--critical is refused where it would let one burst remove a healthy node" with scenarios {
-  with_tool(() => {
-    refusal = run_command("--remove-at 2 --critical 2 --burst 2.2")
-    expect refusal.exit_code == 2 and refusal.stdout == ""
-    expect refusal.stderr.contains("--critical needs a --remove-at of at least 3")
+  expect refusal_of("--remove-at 2 --critical 2 --burst 2.2")
+    .contains("--critical needs a --remove-at of at least 3")
 
-    expect run_command("--remove-at 3 --critical 1,2,3,4,5 --burst 2.1-2.5")
-      == run_command("--remove-at 3 --burst 2.1-2.5")
-  })
+  expect output_of("--remove-at 3 --critical 1,2,3,4,5 --burst 2.1-2.5")
+    == output_of("--remove-at 3 --burst 2.1-2.5")
 }
 
 test "--critical is refused unless it's a list of nodes that exist" with scenarios {
   nodes =
     each("2,5", "''", "", "0", "-1", "1,", ",", "1,,2", "1-3", "nobody", "99999999999999999999")
   earlier = each("", "--critical 1")
-  with_tool(() => {
-    refusal = run_command("--nodes 4 {earlier} --critical {nodes}")
-    expect refusal.exit_code == 2 and refusal.stdout == "" and refusal.stderr.contains("--critical")
-  })
+  expect refusal_of("--nodes 4 {earlier} --critical {nodes}").contains("--critical")
 }
 
 test "a forged report that is true doesn't break the fault limit" with scenarios {
-  with_tool(() => {
-    expect run_command("--nodes 3 --fault '3 accuses nobody'") == run_command("--nodes 3")
-    expect run_command("--nodes 4 --fault '4 silent' --fault '3 accuses 4'")
-      == run_command("--nodes 4 --fault '4 silent'")
-  })
+  expect output_of("--nodes 3 --fault '3 accuses nobody'") == output_of("--nodes 3")
+  expect output_of("--nodes 4 --fault '4 silent' --fault '3 accuses 4'")
+    == output_of("--nodes 4 --fault '4 silent'")
 }
 
 test "the whole output and the exit code match the model's" (seed: Int) with scenarios {
   model = random_model(seed)
-  with_tool(() => {
-    expect run_command(command_line(model)) == expected_result(model)
-  })
+  expect run_voteout(command_line(model)) == expected_result(model)
 }
 
 test "they match the model's with --keep too" (seed: Int) with scenarios {
   model = random_model_with_floor(seed)
-  with_tool(() => {
-    expect run_command(command_line(model)) == expected_result(model)
-  })
+  expect run_voteout(command_line(model)) == expected_result(model)
 }
 
 test "they match the model's with --critical too" (seed: Int) with scenarios {
   model = random_model_with_critical(seed)
-  with_tool(() => {
-    expect run_command(command_line(model)) == expected_result(model)
-  })
+  expect run_voteout(command_line(model)) == expected_result(model)
 }
 
 // Fixed seeds, so that a quick run of the tests reaches all that a user can be shown.
 test "runs that match the model show every event and every ending" with scenarios {
   var output = ""
-  with_tool(
-    () => for seed in 0..40 {
-      model = random_model(seed)
-      result = run_command(command_line(model))
-      expect result == expected_result(model)
-      output += result.stdout
-    }
-  )
+  for seed in 0..40 {
+    model = random_model(seed)
+    result = run_voteout(command_line(model))
+    expect result == expected_result(model)
+    output += result.stdout
+  }
 
   for sign in ["removed", "readmitted", "cleared", "as seen by", "out ?", "out 1/", "2 1/"] {
     expect output.contains(sign)
@@ -339,14 +308,12 @@ test "runs that match the model show every event and every ending" with scenario
 
 test "runs with --keep that match the model show held nodes, even in split views" with scenarios {
   var output = ""
-  with_tool(
-    () => for seed in 0..40 {
-      model = random_model_with_floor(seed)
-      result = run_command(command_line(model))
-      expect result == expected_result(model)
-      output += result.stdout
-    }
-  )
+  for seed in 0..40 {
+    model = random_model_with_floor(seed)
+    result = run_voteout(command_line(model))
+    expect result == expected_result(model)
+    output += result.stdout
+  }
 
   lines = output.lines()
   expect lines.any(line => line.contains("held") and line.contains("removed"))
@@ -355,46 +322,32 @@ test "runs with --keep that match the model show held nodes, even in split views
 }
 
 test "the help gives the most nodes, and says what an undecided round does" with scenarios {
-  with_tool(() => {
-    help = run_command("--help").stdout
-    expect help.contains("share the bus (3 to 1000)")
-    expect help.contains("clear a penalty; an undecided round pauses the count")
-    expect help.contains("readmit a node; an undecided round restarts the count")
-  })
+  help = output_of("--help")
+  expect help.contains("share the bus (3 to 1000)")
+  expect help.contains("clear a penalty; an undecided round pauses the count")
+  expect help.contains("readmit a node; an undecided round restarts the count")
 }
 
 test "the help gives the forms of a burst" with scenarios {
   forms = "ROUND, ROUND.SLOT, ROUND-ROUND, ROUND-ROUND.SLOT or ROUND.SLOT-ROUND.SLOT"
-  with_tool(() => { expect run_command("--help").stdout.contains(forms) })
+  expect output_of("--help").contains(forms)
 }
 
 test "the help explains --keep" with scenarios {
-  with_tool(() => {
-    help = run_command("--help").stdout
-    expect help.contains("--keep K") and help.contains("the fewest members to keep, from 0 to")
-    expect help.contains("is held as a member, even if it's dead")
-  })
+  help = output_of("--help")
+  expect help.contains("--keep K") and help.contains("the fewest members to keep, from 0 to")
+  expect help.contains("is held as a member, even if it's dead")
 }
 
 test "the help explains --critical" with scenarios {
-  with_tool(() => {
-    help = run_command("--help").stdout
-    expect help.contains("--critical NODES") and help.contains("half of --remove-at, rounded up")
-  })
+  help = output_of("--help")
+  expect help.contains("--critical NODES") and help.contains("half of --remove-at, rounded up")
 }
 
 test "the defaults are those in README.md" with scenarios {
   fault = "--fault '5 silent until 8'"
   defaults = "--nodes 5 --rounds 20 --remove-at 3 --clear-after 4 --probation 5"
-  with_tool(() => {
-    expect run_command("{fault} --burst 9.1") == run_command("{fault} --burst 9.1 {defaults}")
-  })
-}
-
-fn expect_output(arguments: Str, output: Str, exit_code: u8 = 0) {
-  with_tool(() => {
-    expect run_command(arguments) == CommandResult { exit_code, stdout: "{output}\n" }
-  })
+  expect output_of("{fault} --burst 9.1") == output_of("{fault} --burst 9.1 {defaults}")
 }
 
 test "bursts that would remove every node leave three, who recover" with scenarios {
@@ -422,7 +375,8 @@ test "bursts that would remove every node leave three, who recover" with scenari
     Node 4: rounds out 5, rounds held 0.
     Node 5: rounds out 5, rounds held 0.
     """
-  expect_output("--rounds 12 --keep 3 --burst 2.1-2.5 --burst 4.1-4.5 --burst 6.1-6.5", output)
+  arguments = "--rounds 12 --keep 3 --burst 2.1-2.5 --burst 4.1-4.5 --burst 6.1-6.5"
+  expect output_of(arguments) == output
 }
 
 test "--keep 0 holds nobody, but prints what the run cost" with scenarios {
@@ -446,7 +400,8 @@ test "--keep 0 holds nobody, but prints what the run cost" with scenarios {
     Node 4: rounds out 3, rounds held 0.
     Node 5: rounds out 3, rounds held 0.
     """
-  expect_output("--rounds 8 --keep 0 --burst 2.1-2.5 --burst 4.1-4.5 --burst 6.1-6.5", output)
+  arguments = "--rounds 8 --keep 0 --burst 2.1-2.5 --burst 4.1-4.5 --burst 6.1-6.5"
+  expect output_of(arguments) == output
 }
 
 test "a readmission makes room in its own round, and the highest penalty goes first"
@@ -471,10 +426,9 @@ test "a readmission makes room in its own round, and the highest penalty goes fi
     Node 4: rounds out 0, rounds held 4.
     Node 6: rounds out 5, rounds held 0.
     """
-  expect_output(
-    "--nodes 6 --rounds 10 --keep 5 --fault '6 silent until 3' --fault '1 silent from 2' --fault '4 silent from 5'",
-    output,
-  )
+  arguments = "--nodes 6 --rounds 10 --keep 5 --fault '6 silent until 3'"
+    + " --fault '1 silent from 2' --fault '4 silent from 5'"
+  expect output_of(arguments) == output
 }
 
 test "room alone doesn't remove a held node, but its next fault does" with scenarios {
@@ -498,10 +452,9 @@ test "room alone doesn't remove a held node, but its next fault does" with scena
     Node 2: rounds out 2, rounds held 4.
     Node 5: rounds out 5, rounds held 0.
     """
-  expect_output(
-    "--rounds 11 --keep 4 --burst 10.2 --fault '5 silent until 3' --fault '2 silent from 4 until 6'",
-    output,
-  )
+  arguments = "--rounds 11 --keep 4 --burst 10.2 --fault '5 silent until 3'"
+    + " --fault '2 silent from 4 until 6'"
+  expect output_of(arguments) == output
 }
 
 test "a held node's penalty rises, pauses and clears like any other" with scenarios {
@@ -523,7 +476,8 @@ test "a held node's penalty rises, pauses and clears like any other" with scenar
     Fewest members: 3, first in round 1.
     Node 3: rounds out 0, rounds held 7.
     """
-  expect_output("--nodes 3 --rounds 10 --keep 3 --burst 7 --fault '3 silent until 5'", output)
+  arguments = "--nodes 3 --rounds 10 --keep 3 --burst 7 --fault '3 silent until 5'"
+  expect output_of(arguments) == output
 }
 
 test "--keep widens the columns for a penalty as high as --rounds" with scenarios {
@@ -544,7 +498,8 @@ test "--keep widens the columns for a penalty as high as --rounds" with scenario
     All nodes held identical scores throughout.
     Fewest members: 4, first in round 1.
     """
-  expect_output("--nodes 4 --rounds 10 --clear-after 10 --keep 3 --burst 2.1", output)
+  arguments = "--nodes 4 --rounds 10 --clear-after 10 --keep 3 --burst 2.1"
+  expect output_of(arguments) == output
 }
 
 test "when scores split, each node keeps its own floor, and any view counts" with scenarios {
@@ -566,24 +521,20 @@ test "when scores split, each node keeps its own floor, and any view counts" wit
     Node 3: rounds out 0, rounds held 2.
     Node 5: rounds out 3, rounds held 0.
     """
-  expect_output(
-    "--rounds 5 --keep 4 --burst 1.8-1.9 --fault '5 silent' --fault '1 silent until 1 to 2' --fault '3 silent from 2'",
-    output,
-    exit_code: 1,
-  )
+  arguments = "--rounds 5 --keep 4 --burst 1.8-1.9 --fault '5 silent'"
+    + " --fault '1 silent until 1 to 2' --fault '3 silent from 2'"
+  expect output_of(arguments, exit_code: 1) == output
 }
 
 // This is the price that README.md gives.
 test "held liars keep their votes, and count against the fault limit" with scenarios {
   liars = "--rounds 8 --fault '1 silent until 3' --fault '2 silent until 3'"
     + " --fault '1 accuses 3' --fault '2 accuses 3'"
-  with_tool(() => {
-    expect run_command("{liars} --keep 0").stdout.contains(all_well)
+  expect output_of("{liars} --keep 0").contains(all_well)
 
-    held = run_command("{liars} --keep 5").stdout
-    expect held.contains("    4  3 1/4    3 1/4    0 ?      0        0\n")
-    expect held.contains("The fault limit was first exceeded in round 4.")
-  })
+  held = output_of("{liars} --keep 5")
+  expect held.contains("    4  3 1/4    3 1/4    0 ?      0        0\n")
+  expect held.contains("The fault limit was first exceeded in round 4.")
 }
 
 test "a critical node is removed at half the penalty of another" with scenarios {
@@ -600,10 +551,8 @@ test "a critical node is removed at half the penalty of another" with scenarios 
     Every round was within the fault limit.
     All nodes held identical scores throughout.
     """
-  expect_output(
-    "--rounds 7 --remove-at 6 --critical 2 --fault '2 silent' --fault '4 silent'",
-    output,
-  )
+  arguments = "--rounds 7 --remove-at 6 --critical 2 --fault '2 silent' --fault '4 silent'"
+  expect output_of(arguments) == output
 }
 
 test "a critical node is still critical after its readmission" with scenarios {
@@ -623,10 +572,8 @@ test "a critical node is still critical after its readmission" with scenarios {
     Every round was within the fault limit.
     All nodes held identical scores throughout.
     """
-  expect_output(
-    "--rounds 10 --critical 1 --fault '1 silent until 2' --fault '1 silent from 9'",
-    output,
-  )
+  arguments = "--rounds 10 --critical 1 --fault '1 silent until 2' --fault '1 silent from 9'"
+  expect output_of(arguments) == output
 }
 
 test "lists of critical nodes add up, and an odd --remove-at is rounded up" with scenarios {
@@ -644,10 +591,10 @@ test "lists of critical nodes add up, and an odd --remove-at is rounded up" with
     Every round was within the fault limit.
     All nodes held identical scores throughout.
     """
-  expect_output(
-    "--rounds 8 --remove-at 5 --critical 1,3 --critical 4,3 --fault '1 silent until 5 every 2' --fault '2 silent until 3' --fault '3 silent until 2' --fault '4 silent from 6'",
-    output,
-  )
+  arguments = "--rounds 8 --remove-at 5 --critical 1,3 --critical 4,3"
+    + " --fault '1 silent until 5 every 2' --fault '2 silent until 3'"
+    + " --fault '3 silent until 2' --fault '4 silent from 6'"
+  expect output_of(arguments) == output
 }
 
 test "a critical node is held from its own threshold on" with scenarios {
@@ -671,10 +618,9 @@ test "a critical node is held from its own threshold on" with scenarios {
     Node 2: rounds out 1, rounds held 4.
     Node 5: rounds out 5, rounds held 0.
     """
-  expect_output(
-    "--rounds 11 --remove-at 6 --keep 4 --critical 2 --fault '5 silent until 6' --fault '2 silent from 5'",
-    output,
-  )
+  arguments = "--rounds 11 --remove-at 6 --keep 4 --critical 2 --fault '5 silent until 6'"
+    + " --fault '2 silent from 5'"
+  expect output_of(arguments) == output
 }
 
 test "a higher penalty goes before a critical node's, which is held and then cleared"
@@ -696,29 +642,22 @@ test "a higher penalty goes before a critical node's, which is held and then cle
     Node 1: rounds out 5, rounds held 0.
     Node 5: rounds out 0, rounds held 4.
     """
-  expect_output(
-    "--rounds 8 --remove-at 4 --keep 4 --critical 5 --fault '1 silent' --fault '5 silent from 3 until 4'",
-    output,
-  )
+  arguments = "--rounds 8 --remove-at 4 --keep 4 --critical 5 --fault '1 silent'"
+    + " --fault '5 silent from 3 until 4'"
+  expect output_of(arguments) == output
 }
 
 // This is the price that README.md gives.
 test "two accusers beside a burst can remove a critical node whose threshold is 2" with scenarios {
   attack = "--nodes 6 --critical 3 --fault '1 accuses 3' --fault '2 accuses 3' --burst 1.9-2.3"
-  with_tool(() => {
-    expect rounds_with(run_command(attack).stdout, "node 3 removed") == [2]
-    expect rounds_with(run_command("{attack} --remove-at 5").stdout, "node 3 cleared") == [6]
-  })
+  expect rounds_with(output_of(attack), "node 3 removed") == [2]
+  expect rounds_with(output_of("{attack} --remove-at 5"), "node 3 cleared") == [6]
 }
 
 test "a burst that starts in a slot and ends without one is refused" with scenarios {
   (others, burst) = each(("", "2.3-5"), ("--rounds 4 --burst 1.2", "2.3-2"))
-  with_tool(() => {
-    expect run_command("{others} --burst {burst}") == CommandResult {
-      exit_code: 2,
-      stderr: "voteout: --burst '{burst}': the end needs a round and a slot, as the start has a slot\n",
-    }
-  })
+  expect refusal_of("{others} --burst {burst}")
+    == "voteout: --burst '{burst}': the end needs a round and a slot, as the start has a slot\n"
 }
 
 test "a burst from slot 3 to slot 5 costs nodes 3, 4 and 5 a point each" with scenarios {
@@ -731,7 +670,7 @@ test "a burst from slot 3 to slot 5 costs nodes 3, 4 and 5 a point each" with sc
         5  0        0        1 3/4    1 3/4    1 3/4
         6  0        0        0        0        0        node 3 cleared; node 4 cleared; node 5 cleared
     """
-  expect_chart("--rounds 6 --burst 2.3-2.5", chart)
+  expect output_of("--rounds 6 --burst 2.3-2.5") == chart + all_well
 }
 
 test "a burst may run on to a slot of a later round, from a slot or a whole round" with scenarios {
@@ -747,7 +686,7 @@ test "a burst may run on to a slot of a later round, from a slot or a whole roun
         8  1 x      1 x      0        0        0
         9  1 1/4    1 1/4    0        0        0
     """
-  expect_chart("--rounds 9 --burst 2.3-5.10 --burst 7-8.2", chart)
+  expect output_of("--rounds 9 --burst 2.3-5.10 --burst 7-8.2") == chart + all_well
 }
 
 test "bursts may come in any order, overlap, repeat or begin after the run" with scenarios {
@@ -770,7 +709,7 @@ test "bursts may come in any order, overlap, repeat or begin after the run" with
     """
   arguments = "--rounds 14 --burst 30 --burst 12.1 --burst 5.2 --burst 4-7.3 --burst 1.4 "
     + "--burst 5-6 --burst 12.1"
-  expect_chart(arguments, chart)
+  expect output_of(arguments) == chart + all_well
 }
 
 test "faults may come in any order, strike now and then or begin after the run" with scenarios {
@@ -794,7 +733,7 @@ test "faults may come in any order, strike now and then or begin after the run" 
   arguments = "--rounds 14 --fault '3 silent from 11 until 11' "
     + "--fault '2 silent from 2 until 12 every 5' --fault '5 silent from 40' "
     + "--fault '1 silent from 4 until 5' --fault '4 silent from 13'"
-  expect_chart(arguments, chart)
+  expect output_of(arguments) == chart + all_well
 }
 
 test "accusations that overlap in time add up" with scenarios {
@@ -816,7 +755,7 @@ test "accusations that overlap in time add up" with scenarios {
   arguments = "--rounds 5 --fault '1 accuses 5 from 2 until 3' --fault '1 accuses 4 until 2' "
     + "--fault '2 accuses 4,5 until 4' --fault '3 accuses 4 until 3' "
     + "--fault '3 accuses 5 from 2 until 3 to 1,2'"
-  expect_output(arguments, output, exit_code: 1)
+  expect output_of(arguments, exit_code: 1) == output
 }
 
 test "a deaf node is never removed, and keeps a dead node as a member" with scenarios {
@@ -828,11 +767,9 @@ test "a deaf node is never removed, and keeps a dead node as a member" with scen
     The fault limit was first exceeded in round 1.
     The nodes' scores first differed in round 2.
     """
-  with_tool(() => {
-    result = run_command("--critical 1 {deafness} --fault '5 silent from 2'")
-    expect result.exit_code == 1 and result.stdout.ends_with("{ending}\n")
-    expect not result.stdout.contains("node 1 removed")
-  })
+  output = output_of("--critical 1 {deafness} --fault '5 silent from 2'", exit_code: 1)
+  expect output.ends_with(ending)
+  expect not output.contains("node 1 removed")
 }
 
 test "beyond the limit, liars can readmit dead nodes" with scenarios {
@@ -852,25 +789,21 @@ test "beyond the limit, liars can readmit dead nodes" with scenarios {
     """
   arguments = "--rounds 8 --fault '4 silent' --fault '5 silent' --fault '1 accuses 3 from 4' "
     + "--fault '2 accuses 3 from 4'"
-  expect_output(arguments, output)
+  expect output_of(arguments) == output
 }
 
 test "interference in every fifth round keeps a healthy node out" with scenarios {
   interference = List.filled_by(20, at => "--burst {5 * (at + 1)}").join(" ")
-  with_tool(() => {
-    result = run_command("--rounds 100 --critical 2 --burst 1.2 --burst 2.2 {interference}")
-    expect result.exit_code == 0 and result.stdout.ends_with(all_well)
-    expect rounds_with(result.stdout, "node 2 removed") == [2]
-    expect rounds_with(result.stdout, "readmitted") == []
-  })
+  output = output_of("--rounds 100 --critical 2 --burst 1.2 --burst 2.2 {interference}")
+  expect output.ends_with(all_well)
+  expect rounds_with(output, "node 2 removed") == [2]
+  expect rounds_with(output, "readmitted") == []
 }
 
 test "short bursts can remove every node, and only --keep's closing lines say so" with scenarios {
   bursts = "--burst 1.1-1.5 --burst 2.1-2.5 --burst 3.1-3.5"
-  with_tool(() => {
-    result = run_command(bursts)
-    expect result.exit_code == 0 and result.stdout.ends_with(all_well)
-    expect rounds_with(result.stdout, "out x    out x    out x    out x    out x") == [3]
-    expect run_command("{bursts} --keep 0").stdout.contains("Fewest members: 0, first in round 3.")
-  })
+  output = output_of(bursts)
+  expect output.ends_with(all_well)
+  expect rounds_with(output, "out x    out x    out x    out x    out x") == [3]
+  expect output_of("{bursts} --keep 0").contains("Fewest members: 0, first in round 3.")
 }
