@@ -57,3 +57,19 @@ test "accusations that overlap in time add up" with scenarios {
     + "--fault '3 accuses 5 from 2 until 3 to 1,2'"
   expect output_of(arguments, exit_code: 1) == output
 }
+
+test "a burst or a fault may last to the largest round that can be written" with scenarios {
+  chart = """
+    round  node 1   node 2   node 3   node 4   node 5
+        1  0        0        0        1 x      0
+        2  0        1 x      0        1 1/4    0
+        3  0        1 1/4    0        1 2/4    0
+        4  0        1 2/4    0        2 x      0
+        5  0        1 3/4    0        2 1/4    0
+        6  0        0        0        2 2/4    0        node 2 cleared
+    """
+  arguments = "--rounds 6 --burst 6.9-9223372036854775807.1"
+    + " --fault '2 silent from 2 until 9223372036854775807 every 9223372036854775807'"
+    + " --fault '4 silent until 5 every 3'"
+  expect output_of(arguments) == chart + all_well
+}

@@ -67,3 +67,22 @@ test "a deaf node is never removed, and keeps a dead node as a member" with scen
   expect output.ends_with(ending)
   expect not output.contains("node 1 removed")
 }
+
+test "two removed accusers can remove a healthy node, while a dead one stays" with scenarios {
+  output = """
+    round  node 1   node 2   node 3   node 4   node 5
+        1  1 x      1 x      0        0        0
+        2  2 x      2 x      0        0        0
+        3  out x    out x    0        0        0        node 1 removed; node 2 removed
+        4  out 1/5  out 1/5  1 x      0        0 ?
+        5  out 2/5  out 2/5  2 x      0        0 ?
+        6  out 3/5  out 3/5  out x    0        0 ?      node 3 removed
+        7  out 4/5  out 4/5  out x    0        0 ?
+
+    The fault limit was first exceeded in round 4.
+    All nodes held identical scores throughout.
+    """
+  arguments = "--rounds 7 --fault '1 silent until 3' --fault '2 silent until 3'"
+    + " --fault '1 accuses 3' --fault '2 accuses 3' --fault '5 silent from 4'"
+  expect output_of(arguments) == output
+}

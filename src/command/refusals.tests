@@ -25,6 +25,25 @@ test "more than a thousand nodes are refused, with the limit" with scenarios {
   expect refusal.contains("--nodes") and refusal.contains("1000")
 }
 
+test "a wrong --nodes is told what it has to be, even if it's too large to read" with scenarios {
+  (nodes, message) = each(
+    ("2", ": has to be at least 3"),
+    ("1001", ": has to be at most 1000"),
+    ("9223372036854775807", ": has to be at most 1000"),
+    ("9223372036854775808", " is out of range: it has to be 3 to 1000"),
+    ("99999999999999999999", " is out of range: it has to be 3 to 1000"),
+    ("-99999999999999999999", " is out of range: it has to be 3 to 1000"),
+    ("five", " has to be an integer"),
+  )
+  option = each("--nodes ", "--nodes=", "--nodes 4 --rounds 1 --nodes ")
+  expect refusal_of("{option}{nodes}") == "voteout: --nodes{message} (see --help)\n"
+}
+
+test "another option that's too large to read isn't given the limits of --nodes" with scenarios {
+  expect refusal_of("--nodes 4 --rounds 99999999999999999999")
+    == "voteout: --rounds is out of range (see --help)\n"
+}
+
 test "a threshold that would let one burst remove every node is refused" with scenarios {
   expect refusal_of("--remove-at 1 --burst 2.1-2.5").contains("at least 2")
 
@@ -34,7 +53,8 @@ test "a threshold that would let one burst remove every node is refused" with sc
 }
 
 test "--critical is refused where it would let one burst remove a healthy node" with scenarios {
-  expect refusal_of("--remove-at 2 --critical 2 --burst 2.2")
+  burst = each("", "--burst 2.2")
+  expect refusal_of("--remove-at 2 --critical 2 {burst}")
     .contains("--critical needs a --remove-at of at least 3")
 
   expect output_of("--remove-at 3 --critical 1,2,3,4,5 --burst 2.1-2.5")

@@ -150,3 +150,24 @@ test "among five nodes of which two have died, a flaky one doesn't stop a cleari
     "--rounds 10 --fault '4 silent' --fault '5 silent' --fault '3 silent every 4' --burst 2.1"
   expect output_of(arguments) == chart + all_well
 }
+
+test "README.md's first example prints what it shows" with scenarios {
+  chart = """
+    round  node 1   node 2   node 3   node 4   node 5
+        1  0        0        0        0        0
+        2  0        1 x      1 x      0        0
+        3  0        1 1/4    1 1/4    0        0
+        4  0        1 2/4    1 2/4    0        0
+        5  0        1 3/4    1 3/4    0        1 x
+        6  0        0        0        0        2 x      node 2 cleared; node 3 cleared
+        7  0        0        0        0        out x    node 5 removed
+        8  0        0        0        0        out x
+        9  0        0        0        0        out 1/5
+       10  0        0        0        0        out 2/5
+       11  0        0        0        0        out 3/5
+       12  0        0        0        0        out 4/5
+       13  0        0        0        0        0        node 5 readmitted
+    """
+  arguments = "--rounds 13 --burst 2.2-2.3 --fault '5 silent from 5 until 8' --fault '4 accuses 1'"
+  expect output_of(arguments) == chart + all_well
+}
