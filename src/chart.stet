@@ -1,6 +1,7 @@
 // The chart that the command prints: a column for each node's score, and a line for each round.
 import ./node { Node }
-import ./score { Policy, Score, Verdict }
+import ./policy { Policy }
+import ./score { Score, Verdict }
 import ./vote { NodeId }
 
 pub type Chart { node_count: Size, policy: Policy, round_width: Size, cell_width: Size }

@@ -4,8 +4,9 @@ import ./conduct { accuser_count }
 import ./floor { has_scored, member_count, outcome_is_unique }
 import ./limit { has_few_liars, is_within_limit, keeps_limit }
 import ./node { Node, has_voted, report_of }
+import ./policy { Policy }
 import ./round { Round, health_is_never_faulty, is_fair }
-import ./score { Policy, Score, Verdict }
+import ./score { Score, Verdict }
 import ./vote { NodeId, Report }
 
 // With fewer than three, no node has two witnesses.

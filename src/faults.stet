@@ -1,6 +1,6 @@
 // The faults that the user injects, and the bus that they make in each round.
 import ./bus { Bus, Link }
-import ./score { Positive }
+import ./numbers { Positive }
 import ./vote { NodeId, Report }
 
 // A round has two slots for each node: all the heartbeats in order, and then all the reports. Both

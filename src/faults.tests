@@ -1,6 +1,6 @@
 import ./bus { Link }
 import ./cluster { Cluster }
-import ./score { Policy }
+import ./policy { Policy }
 
 // What node 0 gets in each slot of the first three rounds, on a bus of three. x is a lost message.
 fn losses(bursts: [Burst] = [], faults: [Fault] = []) -> Text {

@@ -1,5 +1,6 @@
 // The floor under the membership: which due members a round removes, and which it spares.
-import ./score { Policy, Score, Verdict }
+import ./policy { Policy }
+import ./score { Score, Verdict }
 import ./vote { NodeId }
 
 pub spec fn member_count(scores: [Score]) -> Int { scores.count(score => score.is_member()) }

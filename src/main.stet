@@ -11,8 +11,9 @@ import ./cluster { Cluster, NodeCount }
 import ./faults { Burst, Fault }
 import ./node { Node }
 import ./notation { Mistake, parse_burst, parse_fault, parse_nodes }
+import ./numbers { Positive }
+import ./policy { Policy, RemovalThreshold }
 import ./schedule { Schedule }
-import ./score { Policy, Positive, RemovalThreshold }
 import ./vote { NodeId }
 
 // Memory grows as the square of the nodes, so no run builds a node or a bus for more than a

@@ -4,7 +4,8 @@ import random
 import ./cluster { Cluster }
 import ./faults { Burst, BusTime, Fault, bus_in_round }
 import ./limit { is_within_limit }
-import ./score { Policy, Verdict }
+import ./policy { Policy }
+import ./score { Verdict }
 
 pub data Model {
   size: Size,

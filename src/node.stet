@@ -3,7 +3,8 @@
 // but what it receives, and that includes its own messages, which it reads back from the bus.
 import bitset { BitSet }
 import ./floor { has_scored, member_count, scores_after }
-import ./score { Policy, Score, Verdict }
+import ./policy { Policy }
+import ./score { Score, Verdict }
 import ./vote { NodeId, Report, Table, majority, min_witnesses, verdict_on }
 
 // The fewest reports that give every node enough witnesses other than itself.

@@ -1,6 +1,6 @@
 // How bursts, faults and lists of nodes are written on the command line.
 import ./faults { Burst, BusTime, Fault, Symptom, slots_per_round }
-import ./score { Positive }
+import ./numbers { Positive }
 import ./vote { NodeId }
 
 pub data Mistake { message: Text }

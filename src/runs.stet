@@ -10,8 +10,9 @@ import ./conduct { liar_count, lies }
 import ./faults { Burst, Fault, bus_in_round, has_injected }
 import ./floor { member_count }
 import ./limit { has_few_liars, is_witnessed }
+import ./numbers { Positive }
 import ./round { health_is_never_faulty, is_fair }
-import ./score { Positive, Score, Verdict }
+import ./score { Score, Verdict }
 import ./vote { NodeId }
 
 // A silent node is out after as many rounds with witnesses as its threshold, whether or not they're

@@ -1,6 +1,7 @@
 import ./faults { BusTime, slots_per_round }
 import ./notation { parse_burst, parse_fault }
-import ./score { Policy, Score }
+import ./policy { Policy }
+import ./score { Score }
 
 const lowest = Policy { remove_at: 2, clear_after: 2, probation: 2 }
 

@@ -2,7 +2,7 @@
 // strikes in to the last, so a long recording of a noisy bus runs as fast as a quiet one.
 import ./bus { Bus }
 import ./faults { Burst, Fault, bus_in_round, has_injected }
-import ./score { Positive }
+import ./numbers { Positive }
 import ./timeline { Timed, Timeline }
 
 pub type Schedule {

@@ -1,37 +1,7 @@
 // Penalties, removal and probation: how one node's score follows the verdicts on it.
-import bitset { BitSet }
+import ./numbers { Positive }
+import ./policy { Policy }
 import ./vote { NodeId }
-
-pub type Positive = Int where it >= 1, "has to be at least 1"
-
-// A burst can cost a healthy node a point, so one point must never remove it.
-pub type RemovalThreshold = Int
-  where it >= 2, "has to be at least 2, or one burst could remove a healthy node"
-
-// The thresholds, which every node is given before the first round.
-pub data Policy {
-  remove_at: RemovalThreshold,  // the penalty that removes a member that isn't critical
-  clear_after: Positive,        // how many clean rounds since the latest fault clear a penalty
-  probation: Positive,          // how many clean rounds in a row readmit a removed node
-  keep: Size = 0,               // the fewest members that the cluster may have
-  critical: BitSet = BitSet(),  // the nodes that are removed sooner
-} where remove_at >= 3 or critical.is_empty()  // Half of 2 would be a threshold of one point.
-
-// The penalty that removes this node.
-pub fn Policy.threshold(self, id: NodeId) -> RemovalThreshold {
-  // A critical node's is half of `remove_at`, rounded up, and the others keep `remove_at`.
-  claim if @critical.has(id) {
-    2 * result == @remove_at or 2 * result == @remove_at + 1
-  } else {
-    result == @remove_at
-  }
-
-  // Marking a node always brings its removal forward, but never to the one point of a burst.
-  claim if @critical.has(id) { 1 < result < @remove_at }
-  claim never panics
-
-  if @critical.has(id) { @remove_at.ceil_div(2) } else { @remove_at }
-}
 
 // What one round's vote found about one node.
 pub type Verdict = clean | faulty | undecided
@@ -129,7 +99,7 @@ pub spec fn Score.leads_to(
   }
 }
 
-// So what's proved below of `after` holds for every score in a cluster.
+// So what's proved of `after` in history.stet holds for every score in a cluster.
 pub proof fn leads_only_where_after_does(
   score: Score,
   next: Score,
@@ -140,105 +110,4 @@ pub proof fn leads_only_where_after_does(
   require score.leads_to(next, verdict, policy, id)
 
   claim next == score.after(verdict, policy, id, is_spared: next.is_member())
-}
-
-// The score of a node that has had these verdicts since the first round, and was spared if it was
-// due in one of the rounds in `spared`.
-pub spec fn score_of(history: [Verdict], spared: [Int], policy: Policy, id: NodeId) -> Score {
-  latest = history.last() else return :clear
-  before = score_of(history[..history.size - 1], spared, policy, id)
-  before.after(latest, policy, id, is_spared: spared.has(history.size))
-}
-
-// Whether there have been this many rounds, and the latest of them were all clean.
-pub spec fn ends_clean(history: [Verdict], rounds: Int) -> Bool {
-  rounds <= history.size and every i in history.size - rounds..history.size { history[i] == :clean }
-}
-
-// A removed node is readmitted when it has had a full probation of clean rounds, and no sooner.
-pub proof fn readmission_takes_a_full_run(
-  history: [Verdict],
-  spared: [Int],
-  policy: Policy,
-  id: NodeId,
-) {
-  require history.size > 0, score_of(history[..history.size - 1], spared, policy, id) is :removed(_)
-
-  claim score_of(history, spared, policy, id).is_member() == ends_clean(history, policy.probation)
-
-  clean_run_is_exact(history[..history.size - 1], spared, policy, id)
-}
-
-// The clean verdicts since the latest faulty one, whatever undecided rounds fall among them.
-pub spec fn clean_since_fault(history: [Verdict]) -> Int {
-  start = if history.find_last_where(verdict => verdict == :faulty) is some(at) {
-    at + 1
-  } else {
-    0
-  }
-
-  history[start..].count(verdict => verdict == :clean)
-}
-
-// A penalty falls when there has been a full clean stretch, and no sooner. Then all of it goes.
-pub proof fn clearing_takes_a_full_run(
-  history: [Verdict],
-  spared: [Int],
-  policy: Policy,
-  id: NodeId,
-) {
-  require history.size > 0
-
-  spec before = score_of(history[..history.size - 1], spared, policy, id)
-  spec now =
-    before.after(history[history.size - 1], policy, id, is_spared: spared.has(history.size))
-
-  require before is :penalized(_, _)
-
-  claim if clean_since_fault(history) >= policy.clear_after {
-    now == :clear
-  } else {
-    not now.is_member() or now.penalty() >= before.penalty()
-  }
-
-  clean_run_is_exact(history[..history.size - 1], spared, policy, id)
-}
-
-// Faults that each have a full clean stretch since the one before never remove a node.
-pub proof fn distant_glitches_never_add_up(
-  history: [Verdict],
-  spared: [Int],
-  policy: Policy,
-  id: NodeId,
-) {
-  require every at, verdict in history {
-    if verdict == :faulty and history[..at].has(:faulty) {
-      clean_since_fault(history[..at]) >= policy.clear_after
-    }
-  }
-
-  claim score_of(history, spared, policy, id).is_member()
-    and score_of(history, spared, policy, id).penalty() <= 1
-
-  if history.size > 0 {
-    distant_glitches_never_add_up(history[..history.size - 1], spared, policy, id)
-    clean_run_is_exact(history[..history.size - 1], spared, policy, id)
-  }
-}
-
-spec fn is_clean_run(history: [Verdict], run: Int) -> Bool {
-  0 <= run < history.size and ends_clean(history, run) and history[history.size - run - 1] != :clean
-}
-
-proof fn clean_run_is_exact(history: [Verdict], spared: [Int], policy: Policy, id: NodeId) {
-  claim match score_of(history, spared, policy, id) {
-    :clear => true
-    :penalized(_, run) =>
-      history.has(:faulty) and run == clean_since_fault(history) and run < policy.clear_after
-    :removed(run) => is_clean_run(history, run) and run < policy.probation
-  }
-
-  if history.size > 0 {
-    clean_run_is_exact(history[..history.size - 1], spared, policy, id)
-  }
 }

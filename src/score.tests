@@ -1,3 +1,5 @@
+import bitset { BitSet }
+
 const usual = Policy { remove_at: 3, clear_after: 2, probation: 4 }
 
 // Plays a round of node 0 for each letter: x is faulty, s is faulty but spared, ? is undecided and
@@ -70,19 +72,8 @@ test "a held member that's removed serves the whole probation, which sparing doe
   expect play("xxssx....") == :clear
 }
 
-fn with_critical(remove_at: RemovalThreshold, critical: [Size]) -> Policy {
-  Policy { ..usual, remove_at, critical: BitSet.of(critical) }
-}
-
-test "a critical node's threshold is half of the others', rounded up" {
-  (remove_at, half) = each((3, 2), (4, 2), (5, 3), (6, 3), (Int.max_value(), 1 << 62))
-  policy = with_critical(remove_at, [1, 999])
-  expect policy.threshold(each(1, 999)) == half
-  expect policy.threshold(each(0, 2, 998)) == remove_at
-}
-
 test "a critical node is removed or held at its own threshold, also after a readmission" {
-  policy = with_critical(6, [0])
+  policy = Policy { ..usual, remove_at: 6, critical: BitSet.of([0]) }
   earlier = each("", "xx..", "xxx....")
   expect play("{earlier}xx", policy) == :penalized(2, 0)
   expect play("{earlier}xxx", policy) == :removed(0)
