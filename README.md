@@ -203,7 +203,7 @@ single round:
 | 7. Clearing | A member's penalty is cleared exactly when it has had `--clear-after` clean verdicts since its latest faulty one, whatever undecided rounds fall among them. A node that always has that many between one faulty verdict and the next is never removed, and never has more than one point. | score.stet |
 | 7. Pauses | The `--clear-after` rounds that clear a member's penalty, as under Recovery, needn't be in a row. They can be interrupted by rounds in which every report is lost, or in which its heartbeat reaches everybody and liars are few. | runs.stet |
 | 8. The floor | No node ever counts fewer than K members, within the fault limit or beyond it. | node.stet |
-| 8. Sparing | Only a due member is removed. A due member stays only in a round that ends with exactly K members. It never stays while one with a lower penalty is removed, or one with the same penalty and a lower number. | floor.stet, cluster.stet |
+| 8. Sparing | Only a due member is removed. A due member stays only in a round that ends with exactly K members. It never stays while one with a lower penalty is removed, or one with the same penalty and a lower number. | removal.stet, cluster.stet |
 | 9. Thresholds | A critical node's threshold is half of `--remove-at`, rounded up, which is always lower and never 1. The others' is `--remove-at`. All nodes use the same thresholds, in every round. | score.stet, cluster.stet |
 | 9. Removal | No member is removed or held while its penalty is below its own threshold. One that's voted faulty, and is then at its threshold or above, is removed in that round if there's room. | score.stet, cluster.stet |
 
@@ -233,7 +233,7 @@ The argument for a round is in src/round.stet.
   limit. Which verdict isn't one of the rules above.
 - The claims' own definitions have to be read, not proved: what a link delivers (bus.stet), lying,
   accusing, two-faced and truthful (conduct.stet), the limit (limit.stet), the messages that a fault
-  hits (faults.stet), a score's penalty and membership (score.stet), and a round's removals (floor.stet).
+  hits (faults.stet), a score's penalty and membership (score.stet), and a round's removals (removal.stet).
   The code that matches them is tested against a separate model.
 - The claims are about calls that return. Indexes and arithmetic that aren't proved safe are checked at
   run time.

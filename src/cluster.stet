@@ -1,10 +1,10 @@
 // All the nodes, run a round at a time over the simulated bus.
 import ./bus { Bus, delivered }
 import ./conduct { accuser_count }
-import ./floor { has_scored, member_count, outcome_is_unique }
 import ./limit { has_few_liars, is_within_limit, keeps_limit }
 import ./node { Node, has_voted, report_of }
 import ./policy { Policy }
+import ./removal { has_scored, member_count, outcome_is_unique }
 import ./round { Round, health_is_never_faulty, is_fair }
 import ./score { Score, Verdict }
 import ./vote { NodeId, Report }

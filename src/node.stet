@@ -2,8 +2,8 @@
 // of the heartbeats that it missed, and votes on the reports that reach it. A node knows nothing
 // but what it receives, and that includes its own messages, which it reads back from the bus.
 import bitset { BitSet }
-import ./floor { has_scored, member_count, scores_after }
 import ./policy { Policy }
+import ./removal { has_scored, member_count, scores_after }
 import ./score { Score, Verdict }
 import ./vote { NodeId, Report, Table, majority, min_witnesses, verdict_on }
 

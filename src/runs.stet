@@ -8,9 +8,9 @@ import ./bus { Bus }
 import ./cluster { Cluster }
 import ./conduct { liar_count, lies }
 import ./faults { Burst, Fault, bus_in_round, has_injected }
-import ./floor { member_count }
 import ./limit { has_few_liars, is_witnessed }
 import ./numbers { Positive }
+import ./removal { member_count }
 import ./round { health_is_never_faulty, is_fair }
 import ./score { Score, Verdict }
 import ./vote { NodeId }

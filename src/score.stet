@@ -1,4 +1,5 @@
-// Penalties, removal and probation: how one node's score follows the verdicts on it.
+// Penalties and probation: how one node's score follows the verdicts on it. Whether a member is
+// removed depends on the other scores too, so removal.stet decides that.
 import ./numbers { Positive }
 import ./policy { Policy }
 import ./vote { NodeId }
@@ -36,26 +37,16 @@ pub fn Score.is_due(self, verdict: Verdict, policy: Policy, id: NodeId) -> Bool 
   @is_member() and verdict == :faulty and @penalty() >= policy.threshold(id) - 1
 }
 
-// `is_spared` only matters to a member that's due.
-pub fn Score.after(
-  self,
-  verdict: Verdict,
-  policy: Policy,
-  id: NodeId,
-  is_spared: Bool = false,
-) -> Score {
-  // A member is removed exactly when a fault brings its penalty to its threshold, unless it's
-  // spared.
-  claim if @is_member() {
-    result.is_member() == (verdict != :faulty or @penalty() + 1 < policy.threshold(id) or is_spared)
-  }
+// The score that a verdict leaves, before the round's removals.
+pub fn Score.after(self, verdict: Verdict, policy: Policy) -> Score {
+  // A member stays one, even if it's due.
+  claim if @is_member() { result.is_member() }
 
-  // Until then, each fault costs one point, and nothing else costs any.
+  // Each fault costs a member one point, and nothing else costs any.
   claim if verdict == :faulty and result.is_member() { result.penalty() == @penalty() + 1 }
   claim if verdict != :faulty { result.penalty() <= @penalty() }
 
   match verdict {
-    :faulty if @is_due(verdict, policy, id) and not is_spared => :removed(0)
     :faulty => @after_fault()
     :clean => @after_clean_round(policy)
     :undecided => @after_undecided_round()
@@ -79,8 +70,8 @@ fn Score.after_undecided_round(self) -> Score {
   if @is_member() { self } else { :removed(0) }
 }
 
-// Whether the verdict can take this score to `next`. It's `after`, spared or not, with a sum that
-// can't overflow: a held member's penalty has no bound, so a proof can't tell that `after` returns.
+// Whether a round with this verdict can take this score to `next`, removals included. It doesn't
+// call `after`: a held member's penalty has no bound, so a proof can't tell that `after` returns.
 pub spec fn Score.leads_to(
   self,
   next: Score,
@@ -99,7 +90,7 @@ pub spec fn Score.leads_to(
   }
 }
 
-// So what's proved of `after` in history.stet holds for every score in a cluster.
+// So every score in a cluster follows `after`, unless its member is due and is removed.
 pub proof fn leads_only_where_after_does(
   score: Score,
   next: Score,
@@ -109,5 +100,9 @@ pub proof fn leads_only_where_after_does(
 ) {
   require score.leads_to(next, verdict, policy, id)
 
-  claim next == score.after(verdict, policy, id, is_spared: next.is_member())
+  claim if score.is_member() and not next.is_member() {
+    score.is_due(verdict, policy, id) and next == :removed(0)
+  } else {
+    next == score.after(verdict, policy)
+  }
 }

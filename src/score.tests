@@ -1,4 +1,5 @@
 import bitset { BitSet }
+import ./removal { scores_after }
 
 const usual = Policy { remove_at: 3, clear_after: 2, probation: 4 }
 
@@ -13,7 +14,9 @@ fn play(rounds: Str, policy: Policy = usual) -> Score {
       else => :clean
     }
 
-    score = score.after(verdict, policy, 0, is_spared: letter == 's')
+    // A lone member is spared if one has to be kept.
+    keep = if letter == 's' and score.is_member() { 1 } else { 0 }
+    score = scores_after([score], [verdict], Policy { ..policy, keep })[0]
   }
 
   score

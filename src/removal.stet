@@ -1,4 +1,5 @@
-// The floor under the membership: which due members a round removes, and which it spares.
+// Which members a round removes: those that are due, down to the floor that `keep` sets. The rest
+// of them are spared.
 import ./policy { Policy }
 import ./score { Score, Verdict }
 import ./vote { NodeId }
@@ -35,14 +36,28 @@ pub spec fn has_scored(before: [Score], now: [Score], verdicts: [Verdict], polic
   member_count(now) >= policy.keep and follows and spares_fairly
 }
 
+// Moves each score by its verdict, and then removes the due members that there's room to remove.
+// This is the only place where a member is removed.
 pub fn scores_after(scores: [Score], verdicts: [Verdict], policy: Policy) -> List<Score> {
   proved require verdicts.size == scores.size, member_count(scores) >= policy.keep
 
   claim has_scored(scores, result, verdicts, policy)
 
+  // A member is removed only when a fault brings its penalty to its threshold, and then it is,
+  // unless the round ends at the floor.
+  claim every id, score in scores {
+    is_due = verdicts[id] == :faulty and score.penalty() + 1 >= policy.threshold(id)
+    if score.is_member() {
+      if result[id].is_member() {
+        not is_due or member_count(result) == policy.keep
+      } else {
+        is_due
+      }
+    }
+  }
+
   // Nobody is removed yet, so that this round's readmissions make room.
-  var now =
-    List.filled_by(scores.size, id => scores[id].after(verdicts[id], policy, id, is_spared: true))
+  var now = List.filled_by(scores.size, id => scores[id].after(verdicts[id], policy))
   proof count_no_fewer(scores, now)
   var due = due_members(scores, verdicts, policy)
   if due.is_empty() { return now }  // Most rounds end here, which saves time.
