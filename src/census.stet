@@ -21,8 +21,9 @@ pub fn Census.note(edit self, round: Int, nodes: [Node]) {
   }
 
   for id, edit tally in @tallies {
+    threshold = nodes[0].policy.threshold(id)  // It's the same at every node.
     if nodes.any(node => not node.scores[id].is_member()) { tally.rounds_out += 1 }
-    if nodes.any(node => node.scores[id].is_held(node.policy, id)) { tally.rounds_held += 1 }
+    if nodes.any(node => node.scores[id].is_held(threshold)) { tally.rounds_held += 1 }
   }
 }
 

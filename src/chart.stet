@@ -86,7 +86,8 @@ fn group_by_view(node_count: Size, entry: fn(NodeId, NodeId) -> Entry) -> List<L
 }
 
 fn Chart.entry(self, id: NodeId, before: Score, now: Score, verdict: Verdict) -> Entry {
-  is_newly_held = now.is_held(@policy, id) and not before.is_held(@policy, id)
+  threshold = @policy.threshold(id)
+  is_newly_held = now.is_held(threshold) and not before.is_held(threshold)
   Entry {
     // Only a clean verdict shows the clean run.
     score: if verdict is :clean { now } else { without_run(now) },

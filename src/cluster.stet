@@ -57,8 +57,9 @@ pub fn Cluster.run_round(edit self, bus: Bus) -> List<List<Verdict>> {
   claim every id, before in old @nodes {
     every subject, verdict in result[id] {
       now = @nodes[id].scores[subject]
-      before.scores[subject].leads_to(now, verdict, before.policy, subject)
-        and if now.is_member() and before.scores[subject].is_due(verdict, before.policy, subject) {
+      threshold = before.policy.threshold(subject)
+      before.scores[subject].leads_to(now, verdict, before.policy, threshold)
+        and if now.is_member() and before.scores[subject].is_due(verdict, threshold) {
           member_count(@nodes[id].scores) == before.policy.keep
         }
     }

@@ -1,18 +1,22 @@
 // What a score says of all the verdicts that led to it. This module is all proof, and none of it
 // runs.
-import ./policy { Policy }
+import ./policy { Policy, RemovalThreshold }
 import ./score { Score, Verdict }
-import ./vote { NodeId }
 
 // The verdicts on one node, and the scores that it went through. `scores[round]` is its score at
 // the end of that round, and `verdicts[..round]` are the verdicts up to then.
-pub data History { policy: Policy, id: NodeId, verdicts: List<Verdict>, scores: List<Score> }
+pub data History {
+  policy: Policy,
+  threshold: RemovalThreshold,
+  verdicts: List<Verdict>,
+  scores: List<Score>,
+}
 
 // It starts clear, and each score leads to the next. cluster.stet claims both of every score that a
 // node holds, whoever is spared.
 pub spec fn History.is_valid(self) -> Bool {
   @scores.size == @verdicts.size + 1 and @scores[0] == :clear and every at, verdict in @verdicts {
-    @scores[at].leads_to(@scores[at + 1], verdict, @policy, @id)
+    @scores[at].leads_to(@scores[at + 1], verdict, @policy, @threshold)
   }
 }
 

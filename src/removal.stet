@@ -19,12 +19,14 @@ pub spec fn has_scored(before: [Score], now: [Score], verdicts: [Verdict], polic
   if now.size != before.size or verdicts.size != before.size { return false }
 
   // Each score follows its verdict, so only a due member is removed.
-  follows = every id in 0..now.size { before[id].leads_to(now[id], verdicts[id], policy, id) }
+  follows = every id in 0..now.size {
+    before[id].leads_to(now[id], verdicts[id], policy, policy.threshold(id))
+  }
 
   // A due member is spared only if the round ends at the floor, and never while one that it should
   // go before is removed.
   spares_fairly = every id in 0..now.size {
-    if before[id].is_due(verdicts[id], policy, id) and now[id].is_member() {
+    if before[id].is_due(verdicts[id], policy.threshold(id)) and now[id].is_member() {
       member_count(now) == policy.keep and every other in 0..now.size {
         if before[other].is_member() and not now[other].is_member() {
           goes_before(before, other, id)
@@ -69,11 +71,11 @@ pub fn scores_after(scores: [Score], verdicts: [Verdict], policy: Policy) -> Lis
 
   // The sorted list has each due member once, in the order of their going.
   prove every id in due {
-    0 <= id < scores.size and scores[id].is_due(verdicts[id], policy, id)
+    0 <= id < scores.size and scores[id].is_due(verdicts[id], policy.threshold(id))
   }
 
   prove every id in 0..scores.size {
-    if scores[id].is_due(verdicts[id], policy, id) { due.has(id) }
+    if scores[id].is_due(verdicts[id], policy.threshold(id)) { due.has(id) }
   }
 
   prove due.all_distinct(id => id)
@@ -99,12 +101,14 @@ fn due_members(scores: [Score], verdicts: [Verdict], policy: Policy) -> List<Nod
 
   claim result.all_distinct(id => id)
   claim every id: NodeId {
-    result.has(id) == (0 <= id < scores.size and scores[id].is_due(verdicts[id], policy, id))
+    result.has(id)
+      == (0 <= id < scores.size and scores[id].is_due(verdicts[id], policy.threshold(id)))
   }
 
   var due = List<NodeId>()
   for id, score in scores {
-    if score.is_due(verdicts[id], policy, id) { due.push(id) }
+    if verdicts[id] is not :faulty { continue }  // This saves looking up most thresholds.
+    if score.is_due(verdicts[id], policy.threshold(id)) { due.push(id) }
   }
 
   due
@@ -146,7 +150,7 @@ proof fn spares_no_more(
   claim if a[id].is_member() { b[id].is_member() }
 
   if a[id].is_member() and not b[id].is_member() {
-    prove before[id].is_due(verdicts[id], policy, id)
+    prove before[id].is_due(verdicts[id], policy.threshold(id))
     prove every other in 0..before.size {
       if b[other].is_member() { a[other].is_member() }
     }

@@ -1,8 +1,7 @@
 // Penalties and probation: how one node's score follows the verdicts on it. Whether a member is
 // removed depends on the other scores too, so removal.stet decides that.
 import ./numbers { Positive }
-import ./policy { Policy }
-import ./vote { NodeId }
+import ./policy { Policy, RemovalThreshold }
 
 // What one round's vote found about one node.
 pub type Verdict = clean | faulty | undecided
@@ -22,19 +21,18 @@ pub fn Score.penalty(self) -> Int {
   }
 }
 
-// A member that has reached its threshold, and was spared. Here and below, `id` is the node whose
-// score this is.
-pub fn Score.is_held(self, policy: Policy, id: NodeId) -> Bool {
-  claim result == (self is :penalized(penalty, _) and penalty >= policy.threshold(id))
+// A member that has reached its threshold, and was spared.
+pub fn Score.is_held(self, threshold: RemovalThreshold) -> Bool {
+  claim result == (self is :penalized(penalty, _) and penalty >= threshold)
 
-  @penalty() >= policy.threshold(id)
+  @penalty() >= threshold
 }
 
 // Whether this verdict is a fault that leaves a member's penalty at its threshold or above.
-pub fn Score.is_due(self, verdict: Verdict, policy: Policy, id: NodeId) -> Bool {
-  claim result == (@is_member() and verdict == :faulty and @penalty() + 1 >= policy.threshold(id))
+pub fn Score.is_due(self, verdict: Verdict, threshold: RemovalThreshold) -> Bool {
+  claim result == (@is_member() and verdict == :faulty and @penalty() + 1 >= threshold)
 
-  @is_member() and verdict == :faulty and @penalty() >= policy.threshold(id) - 1
+  @is_member() and verdict == :faulty and @penalty() >= threshold - 1
 }
 
 // The score that a verdict leaves, before the round's removals.
@@ -77,13 +75,13 @@ pub spec fn Score.leads_to(
   next: Score,
   verdict: Verdict,
   policy: Policy,
-  id: NodeId,
+  threshold: RemovalThreshold,
 ) -> Bool {
   match verdict {
     :faulty => match next {
       :clear => false
       :penalized(penalty, run) => @is_member() and penalty == @penalty() + 1 and run == 0
-      :removed(run) => run == 0 and (@is_due(verdict, policy, id) or not @is_member())
+      :removed(run) => run == 0 and (@is_due(verdict, threshold) or not @is_member())
     }
     :clean => next == @after_clean_round(policy)
     :undecided => next == @after_undecided_round()
@@ -96,12 +94,12 @@ pub proof fn leads_only_where_after_does(
   next: Score,
   verdict: Verdict,
   policy: Policy,
-  id: NodeId,
+  threshold: RemovalThreshold,
 ) {
-  require score.leads_to(next, verdict, policy, id)
+  require score.leads_to(next, verdict, policy, threshold)
 
   claim if score.is_member() and not next.is_member() {
-    score.is_due(verdict, policy, id) and next == :removed(0)
+    score.is_due(verdict, threshold) and next == :removed(0)
   } else {
     next == score.after(verdict, policy)
   }

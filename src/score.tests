@@ -59,8 +59,8 @@ test "the lowest thresholds forgive one fault, and act on one clean round" {
 }
 
 test "a spared member is held, and its penalty goes on rising" {
-  expect not play("ss").is_held(usual, 0)
-  expect play("xxs").is_held(usual, 0)
+  expect not play("ss").is_held(usual.threshold(0))
+  expect play("xxs").is_held(usual.threshold(0))
   expect play("xxsss") == :penalized(5, 0)
 }
 
@@ -80,6 +80,6 @@ test "a critical node is removed or held at its own threshold, also after a read
   earlier = each("", "xx..", "xxx....")
   expect play("{earlier}xx", policy) == :penalized(2, 0)
   expect play("{earlier}xxx", policy) == :removed(0)
-  expect not play("{earlier}ss", policy).is_held(policy, 0)
-  expect play("{earlier}xxs", policy).is_held(policy, 0)
+  expect not play("{earlier}ss", policy).is_held(policy.threshold(0))
+  expect play("{earlier}xxs", policy).is_held(policy.threshold(0))
 }
