@@ -9,8 +9,12 @@ import ./round { Round, health_is_never_faulty, is_fair }
 import ./score { Score, Verdict }
 import ./vote { NodeId, Report }
 
-// With fewer than three, no node has two witnesses.
-pub type NodeCount = Int where it >= 3, "has to be at least 3", it <= 1000, "has to be at most 1000"
+pub const min_nodes = 3  // With fewer, no node has two witnesses.
+pub const max_nodes = 1000
+
+// A condition's message can't use a constant, so these spell the limits out.
+pub type NodeCount = Int
+  where it >= min_nodes, "has to be at least 3", it <= max_nodes, "has to be at most 1000"
 
 pub type Cluster {
   pub readonly nodes: List<Node>,
