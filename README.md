@@ -216,7 +216,7 @@ Also proved:
   its last strike in the run (timeline.stet, schedule.stet). The time that this saves is only tested.
 - A round is found to be within the fault limit exactly when it is, going by what its messages say when
   they arrive (limit.stet, conduct.stet).
-- A run that's found to be within the limit throughout is never found to have split (main.stet).
+- A run that's found to be within the limit throughout is never found to have split (simulation.stet).
 - No command line makes it build a node or a bus for more than 1000 nodes (main.stet).
 
 The argument for a round is in src/round.stet.

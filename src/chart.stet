@@ -1,7 +1,7 @@
 // The chart that the command prints: a column for each node's score, and a line for each round.
-import ./node { Node }
 import ./policy { Policy }
 import ./score { Score, Verdict }
+import ./simulation { PlayedRound }
 import ./vote { NodeId }
 
 pub type Chart { node_count: Size, policy: Policy, round_width: Size, cell_width: Size }
@@ -32,14 +32,8 @@ data Entry { score: Score, verdict: Verdict, event: Event? }
 
 // Prints one line if all nodes agree on the round, and otherwise a line for each view of it. A
 // thousand views have a million cells, so only one line's text is held at a time.
-pub fn Chart.print_round(
-  self,
-  round: Int,
-  before: [Node],
-  now: [Node],
-  verdicts: [List<Verdict>],
-  print: fn(Text),
-) {
+pub fn Chart.print_round(self, round: PlayedRound, print: fn(Text)) {
+  PlayedRound { number, before, now, verdicts } = round
   views = group_by_view(now.size, (viewer, id) => {
     @entry(id, before[viewer].scores[id], now[viewer].scores[id], verdicts[viewer][id])
   })
@@ -57,7 +51,7 @@ pub fn Chart.print_round(
       if entry.event is some(event) { notes.push("node {id + 1} {event.name}") }
     }
 
-    print(@line("{round}", cells, notes))
+    print(@line("{number}", cells, notes))
   }
 }
 

@@ -1,3 +1,4 @@
+import ./node { Node }
 import ./vote { Report }
 
 const strict = Policy { remove_at: 2, clear_after: 4, probation: 5 }
@@ -32,7 +33,7 @@ fn Chart.round_lines(
   verdicts: [List<Verdict>],
 ) -> List<Text> {
   var lines = List<Text>()
-  @print_round(round, before, now, verdicts, line => lines.push(line))
+  @print_round(PlayedRound { number: round, before, now, verdicts }, line => lines.push(line))
   lines
 }
 

@@ -2,10 +2,10 @@
 import bitset { BitSet }
 import cli
 import ./cluster { NodeCount, max_nodes, min_nodes }
-import ./faults { Burst, Fault }
 import ./notation { Mistake, parse_burst, parse_fault, parse_nodes }
 import ./numbers { Positive }
 import ./policy { Policy, RemovalThreshold }
+import ./simulation { Setup }
 
 // Simulates nodes that vote out a flaky one, and prints their scores.
 pub data Options {
@@ -36,16 +36,6 @@ pub Options is cli.Cli {
   keep as "--keep K",
   bursts as "--burst TIMES",
   faults as "--fault FAULT"
-}
-
-// A run, with all of its options parsed.
-pub data Setup {
-  node_count: NodeCount,
-  rounds: Positive,
-  policy: Policy,
-  bursts: List<Burst>,
-  faults: List<Fault>,
-  has_floor: Bool = false,  // whether --keep was given, which shows in the output even if it's 0
 }
 
 pub fn Options.setup(self) -> Setup {
