@@ -1,5 +1,5 @@
 // The chart that the command prints: a column for each node's score, and a line for each round.
-import ./policy { Policy }
+import ./policy { Policy, RemovalThreshold }
 import ./score { Score, Verdict }
 import ./simulation { PlayedRound }
 import ./vote { NodeId }
@@ -25,10 +25,16 @@ pub fn Chart.heading(self) -> Text {
   @line("round", List.filled_by(@node_count, id => "node {id + 1}"), [])
 }
 
-type Event = removed | readmitted | cleared | held
+// What a line says of one node. It holds only what's shown, so two entries are equal just if they
+// read the same.
+data Entry { cell: Cell, event: Event? }
 
-// What a line says of one node. Two entries are equal just if they read the same.
-data Entry { score: Score, verdict: Verdict, event: Event? }
+// A removed node has no penalty to show.
+data Cell { penalty: Int?, mark: Mark }
+
+type Mark = blank | faulty | undecided | progress(clean_run: Int, needed: Int)
+type Event = removed | readmitted | cleared | held
+type Standing = clear | penalized | held | out
 
 // Prints one line if all nodes agree on the round, and otherwise a line for each view of it. A
 // thousand views have a million cells, so only one line's text is held at a time.
@@ -47,7 +53,7 @@ pub fn Chart.print_round(self, round: PlayedRound, print: fn(Text)) {
 
     for id, score in now[viewer].scores {
       entry = @entry(id, before[viewer].scores[id], score, verdicts[viewer][id])
-      cells.push(@cell(entry.score, entry.verdict))
+      cells.push(entry.cell.text())
       if entry.event is some(event) { notes.push("node {id + 1} {event.name}") }
     }
 
@@ -81,39 +87,48 @@ fn group_by_view(node_count: Size, entry: fn(NodeId, NodeId) -> Entry) -> List<L
 
 fn Chart.entry(self, id: NodeId, before: Score, now: Score, verdict: Verdict) -> Entry {
   threshold = @policy.threshold(id)
-  is_newly_held = now.is_held(threshold) and not before.is_held(threshold)
   Entry {
-    // Only a clean verdict shows the clean run.
-    score: if verdict is :clean { now } else { without_run(now) },
-    verdict,
-    event: event(before, now, is_newly_held),
+    cell: @cell(now, verdict),
+    event: event(standing(before, threshold), standing(now, threshold)),
   }
 }
 
-fn without_run(score: Score) -> Score {
+fn standing(score: Score, threshold: RemovalThreshold) -> Standing {
   match score {
     :clear => :clear
-    :penalized(penalty, _) => :penalized(penalty, 0)
-    :removed(_) => :removed(0)
+    :penalized(_, _) => if score.is_held(threshold) { :held } else { :penalized }
+    :removed(_) => :out
   }
 }
 
-table event(before: Score, now: Score, is_newly_held: Bool) -> Event? {
-  :clear or :penalized(_, _) | :removed(_) | _    => :removed
-  :removed(_)                | :clear      | _    => :readmitted
-  :penalized(_, _)           | :clear      | _    => :cleared
-  _                          | _           | true => :held
-  _                          | _           | _    => none
+table event(before: Standing, now: Standing) -> Event? {
+  :clear or :penalized or :held | :out   => :removed
+  :out                          | :clear => :readmitted
+  :penalized or :held           | :clear => :cleared
+  :clear or :penalized          | :held  => :held
+  _                             | _      => none
 }
 
-fn Chart.cell(self, score: Score, verdict: Verdict) -> Text {
-  standing = if score.is_member() { "{score.penalty()}" } else { "out" }
-  match (verdict, score) {
-    (:faulty, _) => "{standing} x"
-    (:undecided, _) => "{standing} ?"
-    (:clean, :clear) => standing
-    (:clean, :penalized(_, run)) => "{standing} {run}/{@policy.clear_after}"
-    (:clean, :removed(run)) => "{standing} {run}/{@policy.probation}"
+fn Chart.cell(self, score: Score, verdict: Verdict) -> Cell {
+  Cell {
+    penalty: if score.is_member() { score.penalty() } else { none },
+    mark: match (verdict, score) {
+      (:faulty, _) => :faulty
+      (:undecided, _) => :undecided
+      (:clean, :clear) => :blank
+      (:clean, :penalized(_, run)) => :progress(run, @policy.clear_after)
+      (:clean, :removed(run)) => :progress(run, @policy.probation)
+    },
+  }
+}
+
+fn Cell.text(self) -> Text {
+  start = if @penalty is some(penalty) { "{penalty}" } else { "out" }
+  match @mark {
+    :blank => start
+    :faulty => "{start} x"
+    :undecided => "{start} ?"
+    :progress(clean_run, needed) => "{start} {clean_run}/{needed}"
   }
 }
 

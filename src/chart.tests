@@ -5,11 +5,11 @@ const strict = Policy { remove_at: 2, clear_after: 4, probation: 5 }
 
 test "a cell has the penalty, and then the verdict or the clean run" {
   chart = Chart(3, 20, strict)
-  expect chart.cell(:clear, :clean) == "0"
-  expect chart.cell(:clear, :undecided) == "0 ?"
-  expect chart.cell(:penalized(2, 0), :faulty) == "2 x"
-  expect chart.cell(:penalized(2, 3), :clean) == "2 3/4"
-  expect chart.cell(:removed(1), :clean) == "out 1/5"
+  expect chart.cell(:clear, :clean).text() == "0"
+  expect chart.cell(:clear, :undecided).text() == "0 ?"
+  expect chart.cell(:penalized(2, 0), :faulty).text() == "2 x"
+  expect chart.cell(:penalized(2, 3), :clean).text() == "2 3/4"
+  expect chart.cell(:removed(1), :clean).text() == "out 1/5"
 }
 
 test "columns widen for long runs and large thresholds" {
