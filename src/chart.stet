@@ -1,7 +1,8 @@
 // The chart that the command prints: a column for each node's score, and a line for each round.
 import ./policy { Policy, RemovalThreshold }
 import ./score { Score, Verdict }
-import ./simulation { PlayedRound }
+import ./simulation { PlayedRound, Step }
+import ./views { group_by_view }
 import ./vote { NodeId }
 
 pub type Chart { node_count: Size, policy: Policy, round_width: Size, cell_width: Size }
@@ -39,57 +40,39 @@ type Standing = clear | penalized | held | out
 // Prints one line if all nodes agree on the round, and otherwise a line for each view of it. A
 // thousand views have a million cells, so only one line's text is held at a time.
 pub fn Chart.print_round(self, round: PlayedRound, print: fn(Text)) {
-  PlayedRound { number, before, now, verdicts } = round
-  views = group_by_view(now.size, (viewer, id) => {
-    @entry(id, before[viewer].scores[id], now[viewer].scores[id], verdicts[viewer][id])
-  })
-
-  for holders in views {
-    viewer = holders[0]
-    var cells = List<Text>(), notes = List<Text>()
-    if views.size > 1 {
-      notes.push("as seen by {holders.map(id => "{id + 1}").join(",")}")
-    }
-
-    for id, score in now[viewer].scores {
-      entry = @entry(id, before[viewer].scores[id], score, verdicts[viewer][id])
-      cells.push(entry.cell.text())
-      if entry.event is some(event) { notes.push("node {id + 1} {event.name}") }
-    }
-
-    print(@line("{number}", cells, notes))
-  }
+  views = group_by_view(@node_count, (a, b, subject) => @read_the_same(round, a, b, subject))
+  for viewers in views { print(@view_line(round, viewers)) }
 }
 
-// Groups the nodes that have the same entry for every node, in order of their numbers. It starts
-// with one group. In each column, those who differ from the first of their group form a new one.
-fn group_by_view(node_count: Size, entry: fn(NodeId, NodeId) -> Entry) -> List<List<NodeId>> {
-  var groups: List<List<NodeId>> = [List.filled_by(node_count, viewer => viewer)]
-  for id in 0..node_count {
-    var at = 0
-    while at < groups.size {
-      if groups[at].size > 1 {
-        first = entry(groups[at][0], id)
-        others = groups[at][1..].filter(viewer => entry(viewer, id) != first)
-        if not others.is_empty() {
-          groups[at].retain(viewer => entry(viewer, id) == first)
-          groups.push(others)
-        }
-      }
-
-      at += 1
-    }
+// The line for these nodes, who share a view of the round.
+fn Chart.view_line(self, round: PlayedRound, viewers: [NodeId]) -> Text {
+  var cells = List<Text>(), notes = List<Text>()
+  if viewers.size < @node_count {
+    notes.push("as seen by {viewers.map(id => "{id + 1}").join(",")}")
   }
 
-  groups.sort_by_int(group => group[0])
-  groups
+  cells.reserve(@node_count)
+  for subject in 0..@node_count {
+    entry = @entry(subject, round.step(viewers[0], subject))
+    cells.push(entry.cell.text())
+    if entry.event is some(event) { notes.push("node {subject + 1} {event.name}") }
+  }
+
+  @line("{round.number}", cells, notes)
 }
 
-fn Chart.entry(self, id: NodeId, before: Score, now: Score, verdict: Verdict) -> Entry {
-  threshold = @policy.threshold(id)
+// Whether two nodes' lines would say the same of the subject. Different steps can read the same,
+// but most steps are equal, and then their entries needn't be worked out.
+fn Chart.read_the_same(self, round: PlayedRound, a: NodeId, b: NodeId, subject: NodeId) -> Bool {
+  (step_a, step_b) = (round.step(a, subject), round.step(b, subject))
+  step_a == step_b or @entry(subject, step_a) == @entry(subject, step_b)
+}
+
+fn Chart.entry(self, subject: NodeId, step: Step) -> Entry {
+  threshold = @policy.threshold(subject)
   Entry {
-    cell: @cell(now, verdict),
-    event: event(standing(before, threshold), standing(now, threshold)),
+    cell: @cell(step.now, step.verdict),
+    event: event(standing(step.before, threshold), standing(step.now, threshold)),
   }
 }
 
@@ -123,16 +106,23 @@ fn Chart.cell(self, score: Score, verdict: Verdict) -> Cell {
 }
 
 fn Cell.text(self) -> Text {
-  start = if @penalty is some(penalty) { "{penalty}" } else { "out" }
+  var text = if @penalty is some(penalty) { "{penalty}" } else { "out" }
   match @mark {
-    :blank => start
-    :faulty => "{start} x"
-    :undecided => "{start} ?"
-    :progress(clean_run, needed) => "{start} {clean_run}/{needed}"
+    :blank => {}
+    :faulty => text.add(" x")
+    :undecided => text.add(" ?")
+    :progress(clean_run, needed) => text.add(" {clean_run}/{needed}")
   }
+
+  text
 }
 
 fn Chart.line(self, round: Str, cells: [Text], notes: [Text]) -> Text {
-  columns = cells.map(cell => cell.pad_end(@cell_width)).join("  ")
-  "{round.pad_start(@round_width)}  {columns}  {notes.join("; ")}".trim_end()
+  var line = round.pad_start(@round_width)
+  for cell in cells {
+    line.add("  ")
+    line.add(cell.pad_end(@cell_width))
+  }
+
+  if notes.is_empty() { line.trim_end() } else { "{line}  {notes.join("; ")}" }
 }

@@ -7,7 +7,8 @@ import ./numbers { Positive }
 import ./outcome { Outcome }
 import ./policy { Policy }
 import ./schedule { Schedule }
-import ./score { Verdict }
+import ./score { Score, Verdict }
+import ./vote { NodeId }
 
 // A run, with all of its options parsed.
 pub data Setup {
@@ -21,6 +22,17 @@ pub data Setup {
 
 // Every node as a round found it and left it, and the verdicts that each one reached.
 pub data PlayedRound { number: Int, before: [Node], now: [Node], verdicts: [List<Verdict>] }
+
+// What a round did to the score that one node holds for another.
+pub data Step { before: Score, verdict: Verdict, now: Score }
+
+pub fn PlayedRound.step(self, viewer: NodeId, subject: NodeId) -> Step {
+  Step {
+    before: @before[viewer].scores[subject],
+    verdict: @verdicts[viewer][subject],
+    now: @now[viewer].scores[subject],
+  }
+}
 
 // Calls `on_round` after each round, so that a long run needn't be kept in memory.
 pub fn Setup.run(take self, on_round: fn(PlayedRound)) -> Outcome {
