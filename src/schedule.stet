@@ -31,7 +31,8 @@ spec fn are_timed_faults(entries: [Timed<Fault>], faults: [Fault], rounds: Int) 
   }
 }
 
-// It strikes in that round of the run, or hasn't begun by the end, and it strikes in no later one.
+// Whether `last_round` is the last in which the fault strikes, in a run of this many `rounds`. For
+// a fault that only begins after the run, it's the round in which it would begin.
 spec fn is_over_after(fault: Fault, last_round: Int, rounds: Int) -> Bool {
   (last_round <= rounds and fault.is_active(last_round) or last_round == fault.first_round)
     and every round in 1..=rounds { round <= last_round or not fault.is_active(round) }
@@ -86,5 +87,5 @@ pub fn Schedule.bus_in(edit self, round: Positive, node_count: Size) -> Bus {
 
   @bursts.advance_to(round)
   @faults.advance_to(round)
-  bus_in_round(round, node_count, @bursts.current, @faults.current)
+  bus_in_round(round, node_count, @bursts.current.items, @faults.current.items)
 }

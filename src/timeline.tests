@@ -9,6 +9,6 @@ test "just what has begun and isn't over is current" (spans: List<(SmallRound, S
   for round in 1..=13 {
     timeline.advance_to(round)
     lasting = entries.filter(entry => entry.first_round <= round <= entry.last_round)
-    expect timeline.current.sorted() == lasting.map(entry => entry.item)
+    expect timeline.current.items.sorted() == lasting.map(entry => entry.item)
   }
 }
