@@ -1,8 +1,8 @@
 // Compares long random runs, within the fault limit and beyond it, with a plain model of README.md.
 // The model has no bus and no running scores, and shares only data types with the program.
-import random
 import ./cluster { Cluster }
-import ./faults { Burst, BusTime, Fault, bus_in_round }
+import ./faults { Burst, Fault, bus_in_round }
+import ./draws { RunKind, random_model }
 import ./limit { is_within_limit }
 import ./policy { Policy }
 import ./score { Verdict }
@@ -139,97 +139,8 @@ pub fn Model.keeps_limit(self, round: Int, histories: [List<Entry>]) -> Bool {
   two_faced.size <= 1 and truthful.size >= 3 and truthful.size - misleading.size >= 2
 }
 
-fn some_nodes(edit rng: random.Rng, size: Size) -> List<Int> {
-  List.filled_by(rng.below(size), _ => rng.below(size))
-}
-
-// A burst that begins in this round. Either end may be any slot, or a whole round.
-fn random_burst(edit rng: random.Rng, size: Size, round: Int) -> Burst {
-  first_slot = rng.between(1, 2 * size)
-  last_round = round + rng.below(3)
-  last_slot = rng.between(if last_round == round { first_slot } else { 1 }, 2 * size)
-  Burst {
-    first: BusTime { round, slot: if rng.chance(0.1) { none } else { first_slot } },
-    last: BusTime { round: last_round, slot: if rng.chance(0.1) { none } else { last_slot } },
-  }
-}
-
-pub fn random_model(seed: Int) -> Model {
-  var rng = random.new(seed)
-  size = rng.between(3, 7)
-  rounds = 30
-  policy = Policy {
-    remove_at: rng.between(2, 4),
-    clear_after: rng.between(1, 4),
-    probation: rng.between(1, 5),
-  }
-
-  bursts = List.filled_by(rng.below(4), _ => random_burst(edit rng, size, rng.between(1, rounds)))
-  faults = List.filled_by(rng.below(7), _ => {
-    first_round = rng.between(1, rounds)
-    Fault {
-      node: rng.below(size),
-      symptom: if rng.chance(0.6) { :silent } else { :accuses(some_nodes(edit rng, size)) },
-      first_round,
-      last_round: if rng.chance(0.1) { none } else { first_round + rng.below(15) },
-      period: rng.between(1, 2),
-      receivers: if rng.chance(0.5) { none } else { some_nodes(edit rng, size) },
-    }
-  })
-
-  Model { size, rounds, policy, bursts, faults }
-}
-
-// The same run with a floor, and with more bursts among the heartbeats, so that it's often reached.
-pub fn random_model_with_floor(seed: Int) -> Model {
-  var model = random_model(seed), rng = random.new(~seed)
-  model.has_floor = true
-  model.policy.keep = rng.between(0, model.size)
-  for _ in 0..rng.below(12) {
-    round = rng.between(1, model.rounds)
-    first = rng.between(1, model.size)
-    model.bursts.push(Burst {
-      first: BusTime { round, slot: first },
-      last: BusTime { round, slot: rng.between(first, model.size) },
-    })
-  }
-
-  // A few two-faced nodes at the start split the scores in some runs.
-  for _ in 0..rng.below(4) {
-    model.faults.push(Fault {
-      node: rng.below(model.size),
-      symptom: :silent,
-      first_round: 1,
-      last_round: rng.between(1, 5),
-      period: 1,
-      receivers: some_nodes(edit rng, model.size),
-    })
-  }
-
-  model
-}
-
-// Either kind of run, with some critical nodes.
-pub fn random_model_with_critical(seed: Int) -> Model {
-  var rng = random.new(seed ^ 1)
-  var model = if rng.chance(0.7) { random_model_with_floor(seed) } else { random_model(seed) }
-  model.policy.remove_at = rng.between(3, 7)
-  model.policy.critical.add(rng.below(model.size))
-  for id in some_nodes(edit rng, model.size) { model.policy.critical.add(id) }
-  model
-}
-
 test "the fault limit, and every node's verdicts and scores, match the model's" (seed: Int) {
-  expect_to_match(random_model(seed))
-}
-
-test "they match it with a floor too" (seed: Int) { expect_to_match(random_model_with_floor(seed)) }
-
-test "they match it with critical nodes too" (seed: Int) {
-  expect_to_match(random_model_with_critical(seed))
-}
-
-fn expect_to_match(model: Model) {
+  model = random_model(seed, each(RunKind.all))
   var cluster = Cluster(model.size, model.policy)
   var histories = List.filled(model.size, List.filled(model.size, List<Entry>()))
   for round in 1..=model.rounds {

@@ -1,8 +1,8 @@
 import random
-import ./model { random_model_with_floor }
+import ./draws { random_model }
 
 test "each round's bus is the one that all bursts and faults make, in any order" (seed: Int) {
-  model = random_model_with_floor(seed)
+  model = random_model(seed, :floor)
   var rng = random.new(seed), bursts = copy model.bursts, faults = copy model.faults
   rng.shuffle(edit bursts)
   rng.shuffle(edit faults)

@@ -31,11 +31,8 @@ pub fn command_line(model: Model) -> Text {
     line += " --critical {numbers(model.policy.critical.list().map(id => Int(id)))}"
   }
 
-  // A burst that starts in a slot has to name the slot that it ends in.
   for burst in model.bursts {
-    var last = burst.last
-    if burst.first.slot is not none and last.slot is none { last.slot = 2 * model.size }
-    line += " --burst {time_text(burst.first)}-{time_text(last)}"
+    line += " --burst {time_text(burst.first)}-{time_text(burst.last)}"
   }
 
   // A fault that nobody sees can't be written, and does nothing.

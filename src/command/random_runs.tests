@@ -1,34 +1,28 @@
 // Random runs, whose whole output has to match the model's.
 import server/scenarios
+import ../draws { RunKind, random_model }
 import ../main { run_voteout }
-import ../model { random_model, random_model_with_critical, random_model_with_floor }
 import ../transcript { command_line, expected_result }
 
+// What a random run prints, which has to be what the model says, with the same exit code.
+fn matching_output(seed: Int, kind: RunKind) -> Text {
+  model = random_model(seed, kind)
+  result = run_voteout(command_line(model))
+  expect result == expected_result(model)
+  result.stdout
+}
+
 test "the whole output and the exit code match the model's" (seed: Int) with scenarios {
-  model = random_model(seed)
-  expect run_voteout(command_line(model)) == expected_result(model)
+  _ = matching_output(seed, each(RunKind.all))
 }
 
-test "they match the model's with --keep too" (seed: Int) with scenarios {
-  model = random_model_with_floor(seed)
-  expect run_voteout(command_line(model)) == expected_result(model)
+// The seeds are fixed, so that a quick run of the tests reaches all that a user can be shown.
+fn output_for_fixed_seeds(kind: RunKind) -> Text {
+  List.filled_by(40, seed => matching_output(seed, kind)).join("")
 }
 
-test "they match the model's with --critical too" (seed: Int) with scenarios {
-  model = random_model_with_critical(seed)
-  expect run_voteout(command_line(model)) == expected_result(model)
-}
-
-// Fixed seeds, so that a quick run of the tests reaches all that a user can be shown.
 test "runs that match the model show every event and every ending" with scenarios {
-  var output = ""
-  for seed in 0..40 {
-    model = random_model(seed)
-    result = run_voteout(command_line(model))
-    expect result == expected_result(model)
-    output += result.stdout
-  }
-
+  output = output_for_fixed_seeds(:plain)
   for sign in ["removed", "readmitted", "cleared", "as seen by", "out ?", "out 1/", "2 1/"] {
     expect output.contains(sign)
   }
@@ -39,15 +33,7 @@ test "runs that match the model show every event and every ending" with scenario
 }
 
 test "runs with --keep that match the model show held nodes, even in split views" with scenarios {
-  var output = ""
-  for seed in 0..40 {
-    model = random_model_with_floor(seed)
-    result = run_voteout(command_line(model))
-    expect result == expected_result(model)
-    output += result.stdout
-  }
-
-  lines = output.lines()
+  lines = output_for_fixed_seeds(:floor).lines()
   expect lines.any(line => line.contains("held") and line.contains("removed"))
   expect lines.any(line => line.contains("readmitted") and line.contains("removed"))
   expect lines.any(line => line.contains("held") and line.contains("as seen by"))
