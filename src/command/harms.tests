@@ -8,6 +8,11 @@ test "two accusers beside a burst can remove a critical node whose threshold is 
   expect rounds_with(output_of("{attack} --remove-at 5"), "node 3 cleared") == [6]
 }
 
+test "two accusers beside a burst can remove any node at --remove-at 2" with scenarios {
+  attack = "--nodes 6 --remove-at 2 --fault '1 accuses 3' --fault '2 accuses 3' --burst 1.9-2.3"
+  expect rounds_with(output_of(attack), "node 3 removed") == [2]
+}
+
 test "interference in every fifth round keeps a healthy node out" with scenarios {
   interference = List.filled_by(20, at => "--burst {5 * (at + 1)}").join(" ")
   output = output_of("--rounds 100 --critical 2 --burst 1.2 --burst 2.2 {interference}")
@@ -85,4 +90,31 @@ test "two removed accusers can remove a healthy node, while a dead one stays" wi
   arguments = "--rounds 7 --fault '1 silent until 3' --fault '2 silent until 3'"
     + " --fault '1 accuses 3' --fault '2 accuses 3' --fault '5 silent from 4'"
   expect output_of(arguments) == output
+}
+
+test "two glitches close together remove a critical node" with scenarios {
+  expect rounds_with(output_of("--critical 2 --burst 1.2 --burst 5.2"), "node 2 removed") == [5]
+}
+
+test "among three nodes, an accuser makes distant glitches add up" with scenarios {
+  output = output_of("--nodes 3 --fault '3 accuses 1' --burst 2.1 --burst 10.1 --burst 18.1")
+  expect rounds_with(output, "node 1 removed") == [18]
+}
+
+test "a silent node gains no point from a tie, or without witnesses" with scenarios {
+  output = output_of(
+    each(
+      "--fault '2 silent to 1,3'",
+      "--nodes 3 --critical 2 --fault '1 silent' --fault '2 silent'",
+    )
+  )
+
+  expect output.ends_with(all_well) and rounds_with(output, " x") == []
+}
+
+test "a short burst beside a two-faced node splits the round of a removal" with scenarios {
+  arguments = "--fault '5 silent' --fault '1 silent to 2 until 1' --burst 1.8-1.9"
+  output = output_of(arguments, exit_code: 1)
+  expect output.contains("as seen by 1,3,4,5; node 5 removed")
+  expect output.contains("as seen by 2; node 5 removed")
 }
