@@ -35,3 +35,8 @@ None.
 - A report is judged by what it says. So an `accuses` fault is no lie in a round where it happens to be
   true, and naming the same nodes in another order, or twice, isn't two-faced.
 - A burst or a fault that begins after the last round is accepted, and has no effect.
+- Each node applies `--keep` by itself, to its own scores.
+- The lines that `--keep` adds count how things stand at the end of each round, with a line for each node
+  that was ever out or held. If scores differ, the fewest members is taken over every node's view, and a
+  round counts as out, or as held, if any node sees it so. One round can then count as both.
+- With `--keep`, the columns are wide enough for a penalty as high as `--rounds`.

@@ -1,10 +1,16 @@
 # voteout
 
-Simulates redundant computers that agree on who is faulty, and tell a passing glitch from a unit that
-has to go. You inject bursts and lasting faults into their bus, and it prints their scores and removals.
+Redundant computers have to tell a passing glitch from a unit that has failed. In the scheme that this
+program simulates, the computers, or *nodes*, vote in every round on whose messages were missed. Faults
+raise a node's penalty, clean rounds clear it, and a node whose penalty gets too high is removed until it
+has served a probation.
 
-`stet build` writes the program to tmp/main. Here a burst hits nodes 2 and 3, node 5 is silent for four
-rounds, and node 4 accuses node 1 throughout:
+You inject interference and lasting faults into the nodes' bus, and voteout prints their scores and
+removals. So you can see what a choice of settings would do before you rely on it.
+
+## Running it
+`stet build` writes the program to tmp/main, and `tmp/main --help` lists its options. In this run, a burst
+of interference hits nodes 2 and 3, node 5 is silent for four rounds, and node 4 falsely accuses node 1:
 
     $ tmp/main --rounds 13 --burst 2.2-2.3 --fault '5 silent from 5 until 8' --fault '4 accuses 1'
     round  node 1   node 2   node 3   node 4   node 5
@@ -25,58 +31,58 @@ rounds, and node 4 accuses node 1 throughout:
     Every round was within the fault limit.
     All nodes held identical scores throughout.
 
-A cell has the node's penalty, or `out`. After that, `x` means that it was voted faulty, `?` that the
-vote was undecided, and `2/4` that it has had two of the four clean rounds that it needs. If the nodes
-see a round differently, each view gets a line. The exit code is 0, or 1 if their scores ever differed,
-or 2 for a wrong command line. It's 101 if the output can't be written, 102 if memory is refused, and 141
-for a closed pipe.
+The burst is forgiven, the accuser is outvoted, and the silent node is removed and later comes back.
 
-## A round
-1. Every node broadcasts a heartbeat, and then a report of the heartbeats that it missed.
-2. Each node puts the reports in a table and votes on each column, leaving out that node's own row.
-   *Faulty* or *clean* needs a majority of the votes cast, and at least two. Otherwise it's *undecided*.
-3. A faulty round adds a penalty point, and a node is removed at its *threshold*, unless `--keep` leaves
-   no room. That's `--remove-at` points (3), or fewer for a critical node. A threshold has to be at
-   least 2, since a burst can cost a healthy node one. Use 3 or more: at 2, several accusers beside a
-   burst can remove a healthy node.
-   `--clear-after` clean rounds (4) since the latest faulty one clear the whole penalty. An undecided
-   round costs no point, and pauses that stretch: it neither counts toward it nor restarts it, however
-   many such rounds there are.
-4. A removed node goes on sending, but its report only counts in a round where fewer than three members'
-   reports arrive. `--probation` clean rounds in a row (5) readmit it, with no penalty. An undecided
-   round restarts a probation.
+Each cell shows a node's penalty, or `out`. After that, `x` means that the node was voted faulty, `?` that
+the vote was undecided, and `2/4` that it has had two of the four clean rounds that it needs. If the nodes
+see a round differently, each view gets its own line.
 
-## Removing a critical computer sooner
-`--critical NODES` names the nodes to be less patient with, as in `2` or `1,3`. It can be repeated, and
-the lists add up. A critical node's threshold is half of `--remove-at`, rounded up: 3 for 6 or 5, and 2
-for 4 or 3. Here nodes 2 and 4 die together:
+The exit code is 0 if the nodes' scores always agreed, 1 if they ever differed, and 2 for a wrong command
+line. It's 101 if the output can't be written, 102 if memory is refused, and 141 for a closed pipe.
 
-    $ tmp/main --rounds 6 --remove-at 6 --critical 2 --fault '2 silent' --fault '4 silent'
-    round  node 1   node 2   node 3   node 4   node 5
-        1  0        1 x      0        1 x      0
-        2  0        2 x      0        2 x      0
-        3  0        out x    0        3 x      0        node 2 removed
-        4  0        out x    0        4 x      0
-        5  0        out x    0        5 x      0
-        6  0        out x    0        out x    0        node 4 removed
+## Injecting faults
+A run has 5 nodes and 20 rounds, unless you set `--nodes`, from 3 to 1000, or `--rounds`. In a round, every
+node broadcasts a heartbeat, and then a report of the heartbeats that it missed. With N nodes, the
+heartbeats take slots 1 to N, and the reports take slots N+1 to 2N. You can repeat `--burst` and `--fault`.
 
-    Every round was within the fault limit.
-    All nodes held identical scores throughout.
+| Option | Effect |
+|-|-|
+| `--burst 4` | Every message of round 4 is lost. |
+| `--burst 4.7` | The message in slot 7 of round 4 is lost. |
+| `--burst 4-6` | Every message of rounds 4 to 6 is lost. |
+| `--burst 4-5.2` | Every message is lost from the start of round 4 to slot 2 of round 5. |
+| `--burst 4.7-5.2` | Every message is lost from slot 7 of round 4 to slot 2 of round 5. |
+| `--fault '2 silent from 3'` | Node 2's messages are lost from round 3 on. |
+| `--fault '2 silent until 9 every 3'` | They're lost in rounds 1, 4 and 7. |
+| `--fault '2 silent to 1,3'` | Only nodes 1 and 3 miss them. |
+| `--fault '4 accuses 1,2'` | Node 4 reports that it missed nodes 1 and 2, and no others. |
+| `--fault '4 accuses nobody to 5'` | It tells node 5 that it missed nobody, and tells the others the truth. |
 
-- Every node knows which are critical, and they stay so for the whole run, also after a readmission.
-- Nothing else sets a critical node apart. It votes, gains points, clears them and serves probation like
-  any other, and when room is short, it doesn't go before a node with a higher penalty.
-- `--critical` is refused with `--remove-at 2`. The threshold would be 1, so one burst would remove a
-  healthy node.
+A burst that starts in a slot has to end in one, so `2.3-5` is refused. For slots 3 to 5 of round 2, write
+`2.3-2.5`.
 
-**The price: glitches cost you a critical computer sooner, too.** At the default `--remove-at 3`, or at 4,
-its threshold is 2. Two glitches close together then remove it, and so can several accusers beside one
-burst: `--nodes 6 --critical 3 --fault '1 accuses 3' --fault '2 accuses 3' --burst 1.9-2.3`. A
-`--remove-at` of 5 or more gives it a threshold of at least 3.
+## The rules that the nodes follow
+1. Each node counts the reports on every node, leaving out what that node says of itself. A verdict of
+   *faulty* or *clean* needs a majority of the votes cast, and at least two. Otherwise it's *undecided*.
+2. A faulty verdict adds a penalty point. If that leaves the node at its *threshold* or above, the node is
+   *due*, and is removed. The threshold is `--remove-at`, which is 3 by default and has to be at least 2.
+3. The whole penalty is cleared after `--clear-after` clean rounds (4 by default) since the latest faulty
+   one. An undecided round costs nothing, and only pauses that count.
+4. A removed node is no longer a *member*. It goes on sending, but its report counts only in a round in
+   which fewer than three members' reports arrive.
+5. It's readmitted, with no penalty, after `--probation` clean rounds in a row (5 by default). An undecided
+   round restarts that count.
 
-## Keeping a minimum of members
-`--keep K` is the fewest members that the cluster may have, from 0 to the number of nodes. Each node
-applies it by itself, to its own scores. Here node 2 dies, but has to stay until node 5 is back:
+### Removing a critical node sooner
+`--critical 1,3` gives nodes 1 and 3 a threshold of half of `--remove-at`, rounded up. So with
+`--remove-at 6`, a dead critical node goes after three rounds, and another after six. Nothing else sets a
+critical node apart. You can repeat the option, and the lists add up. It needs a `--remove-at` of at least
+3, since at a threshold of 1 a single burst would remove a healthy node.
+
+### Keeping a minimum of members
+`--keep K` stops the removals at K members, where K is from 0 to the number of nodes. A due node that has to
+stay is *held* until it's removed or its penalty is cleared, and is a member in every way. Here node 2 dies,
+but is held until node 5 is back:
 
     $ tmp/main --rounds 8 --keep 4 --fault '5 silent until 3' --fault '2 silent from 2'
     round  node 1   node 2   node 3   node 4   node 5
@@ -95,161 +101,117 @@ applies it by itself, to its own scores. Here node 2 dies, but has to stay until
     Node 2: rounds out 1, rounds held 4.
     Node 5: rounds out 5, rounds held 0.
 
-- A member is *due* in a round if it's voted faulty, and its penalty is then its own threshold or more.
-- A round's readmissions come first. Then due members are removed one by one, while more than K remain.
-  The highest penalty goes first, and among equals the highest node number.
-- A member whose penalty is its own threshold or more is *held*. Its report counts, it counts for the
-  fault limit, and its penalty rises, pauses and clears like any other.
-- Room alone doesn't remove a held node. It goes only in a round in which it's due, so one that has
-  recovered can stay. Probation is the same for it, and is never shortened to make room.
+A round's readmissions come first, and make room at once. Then the due nodes go by highest penalty, and among
+equals by highest number. A held node goes only when it's voted faulty again, so one that has recovered can
+stay. `--keep 0` holds nobody, but still prints the extra closing lines.
 
-The last lines count how things stand at the end of each round, with a line for each node that was ever
-out or held. If scores differ, the fewest is taken over every node's view, and a round counts as out, or
-as held, if any node sees it so. `--keep 0` holds nobody, but prints these lines, for comparison. With
-`--keep`, columns are wide enough for a penalty as high as `--rounds`.
+### The fault limit
+The nodes are sure to agree only within a limit. A node *lies* if an untrue report of its arrives, and is
+*two-faced* if its messages reach different nodes differently. It's *truthful* if it's neither, and its
+report reaches everybody.
 
-**The price: a held member may be dead, so K members needn't be K working computers.** In rounds 4 to 7
-above, one of the four members is dead. A held liar also keeps its vote, so this run exceeds the fault
-limit, which it keeps with `--keep 0`: `--rounds 8 --keep 5 --fault '1 silent until 3'
---fault '2 silent until 3' --fault '1 accuses 3' --fault '2 accuses 3'`.
+A round with no lying or two-faced node is within the limit, however much is lost. Any other round has to
+meet three conditions:
+- At most one node is two-faced.
+- At least three members are truthful.
+- The truthful members outnumber the lying and two-faced members by two or more.
 
-## Faults
-`--nodes` (5) and `--rounds` (20) size the run, which can have 3 to 1000 nodes. `--burst` and `--fault`
-can be repeated. With N nodes, a round has the heartbeats in slots 1 to N, and the reports in slots N+1
-to 2N.
+So if no report is lost, four members can outvote one liar, and six can outvote two.
 
-| Option | Effect |
-|-|-|
-| `--burst 4` | Every message of round 4 is lost. |
-| `--burst 4.7` | The message in slot 7 of round 4 is lost. |
-| `--burst 4-6` | Every message of rounds 4 to 6 is lost. |
-| `--burst 4-5.2` | The same, from the start of round 4 to slot 2 of round 5. |
-| `--burst 4.7-5.2` | The same, from slot 7 of round 4 to slot 2 of round 5. |
-| `--fault '2 silent from 3'` | Node 2's messages are lost, from round 3 on. |
-| `--fault '2 silent until 9 every 3'` | They're lost in rounds 1, 4 and 7. |
-| `--fault '2 silent to 1,3'` | Only nodes 1 and 3 miss them. |
-| `--fault '4 accuses 1,2'` | Node 4 reports that it missed nodes 1 and 2, and no others. |
-| `--fault '4 accuses nobody to 5'` | It tells node 5 that it missed nobody, and the others the truth. |
+## What the rules don't protect against
+Put `tmp/main` before any of these options to see the harm.
 
-A burst that starts in a slot needs a round and a slot at its end too, so `2.3-5` is refused. Write
-`2.3-2.5` for slots 3 to 5 of round 2, or `2.3-5.10` to go on to the end of round 5, with five nodes.
+### A healthy node can be removed
+- **Two glitches close together are enough at a threshold of 2.** A critical node has that threshold unless
+  `--remove-at` is 5 or more.
+  `--critical 2 --burst 1.2 --burst 5.2`
+- **So is one burst beside two accusers,** in a cluster of any size. The burst can leave them as the only
+  voters, and they then win a point on top of its own. Give every node a threshold of 3 or more.
+  `--nodes 6 --remove-at 2 --fault '1 accuses 3' --fault '2 accuses 3' --burst 1.9-2.3`, or with
+  `--critical 3` in place of `--remove-at 2`
+- **Three nodes can't outvote an accuser,** and any cluster can shrink to three that still send. The accuser
+  isn't punished, and can stop a node from recovering, so that distant glitches add up.
+  `--nodes 3 --fault '3 accuses 1' --burst 2.1 --burst 10.1 --burst 18.1`
+- **Beyond the limit, several liars can cost it a point in every round.** Even removed ones can, since they
+  vote again when few members are heard.
+  `--fault '1 silent until 3' --fault '2 silent until 3' --fault '1 accuses 3' --fault '2 accuses 3' --fault '5 silent from 4'`
+- **Regular interference can keep a removed node out for ever,** even within the limit, by restarting its
+  probation.
+  `--rounds 1000 --critical 2 --burst 1.2 --burst 2.2 $(seq -f '--burst=%.0f' 5 5 1000)`
+- **Short bursts can remove every node,** and the closing lines say so only if you add `--keep 0`.
+  `--burst 1.1-1.5 --burst 2.1-2.5 --burst 3.1-3.5`
 
-A million rounds of five nodes take about 3 seconds, as does one round of a thousand, whatever is lost.
-Five nodes take two or three times as long if each has a view of its own to print. A burst or a fault
-takes time only from the first round that it strikes in to the last. So tens of thousands of short ones
-add little, in any order, but thousands that last the whole run do slow it.
+### A broken node can be a member
+- **A tie is undecided,** so a node that exactly half of the others miss gains no point.
+  `--fault '2 silent to 1,3'`
+- **Nothing is decided with too few voters,** even within the limit. A silent node then stays, even a critical
+  one. Nor is a node readmitted or a penalty cleared, however long ago its glitches were.
+  `--nodes 3 --critical 2 --fault '1 silent' --fault '2 silent'`
+- **A deaf node is never removed,** even a critical one, since the others still hear it. Here node 1 hears no
+  other node, which is beyond the limit, and it also keeps the dead node 5 as a member.
+  `--critical 1 --fault '2 silent to 1' --fault '3 silent to 1' --fault '4 silent to 1' --fault '5 silent to 1' --fault '5 silent from 2'`
+- **Liars can readmit a dead node** beyond the limit, since a report vouches for every node that it doesn't
+  accuse. Here nodes 4 and 5 never send anything, and are back in round 8.
+  `--fault '4 silent' --fault '5 silent' --fault '1 accuses 3 from 4' --fault '2 accuses 3 from 4'`
+- **A held node may be dead,** so K members needn't be K working computers. In the example of `--keep`
+  above, one of the four is dead in rounds 4 to 7.
+- **A held liar keeps its vote.** This run exceeds the limit, which it keeps with `--keep 0`.
+  `--rounds 8 --keep 5 --fault '1 silent until 3' --fault '2 silent until 3' --fault '1 accuses 3' --fault '2 accuses 3'`
 
-Time grows as the cube of the number of nodes, and memory as its square: about 65 MB for a thousand,
-however many views they have. Each accuser adds up to a bit for each pair of nodes, however its lies
-overlap, which makes about 200 MB if all thousand accuse. The options take memory too: 5 MB for 500
-faults that each name 500 nodes, and up to 30 MB for a command line of 2 MB.
+### The nodes can disagree
+- **Scores that split beyond the limit aren't repaired.** A short burst beside one two-faced node is enough.
+  Here the healthy nodes remove node 5 in different rounds.
+  `--fault '5 silent' --fault '1 silent to 2 until 1' --burst 1.8-1.9`
 
-## The fault limit
-Any amount may be lost, so long as all nodes see the same losses. In a round where some node *lies* (a
-report of its that arrives is untrue), or is *two-faced* (its messages reach different nodes
-differently), there may be only one two-faced node. And the truthful members whose reports arrive have
-to number three or more, and exceed the lying and two-faced members by two or more. So if no report is
-lost, four members outvote one liar, and six outvote two. A *truthful* node neither lies nor is
-two-faced, and its report reaches everybody.
+## Time and memory
+A million rounds of five nodes take about 3 seconds, or two or three times that if each node has a view of
+its own to print. Tens of thousands of short bursts or faults add little, but thousands that last the whole
+run do slow it.
 
-## What it doesn't protect against
-- Scores that split beyond the limit aren't repaired. A short burst beside one two-faced node can be
-  enough. Here the healthy nodes remove node 5 in different rounds:
-  `--fault '5 silent' --fault '1 silent to 2 until 1' --burst 1.8-1.9`.
-- A burst can leave two accusers as the only voters, in a cluster of any size, and they then win a point
-  on top of the burst's. At a threshold of 2, that removes a healthy node:
-  `--nodes 6 --remove-at 2 --fault '1 accuses 3' --fault '2 accuses 3' --burst 1.9-2.3`.
-- Removed nodes vote when fewer than three members' reports arrive, so two removed accusers can then
-  remove a healthy node, beyond the limit: `--fault '1 silent until 3' --fault '2 silent until 3'
-  --fault '1 accuses 3' --fault '2 accuses 3' --fault '5 silent from 4'`.
-- A tie is undecided, so a node that exactly half of the others miss gains no point:
-  `--fault '2 silent to 1,3'`.
-- A false accuser isn't punished. Three nodes can't outvote one, so there it can keep a penalty from
-  clearing, and distant glitches then add up: `--nodes 3 --fault '3 accuses 1' --burst 2.1 --burst 10.1
-  --burst 18.1`.
-- A deaf node is never removed, even a critical one, since the others still hear it. It can also keep a
-  dead node as a member. Here node 1 hears no other node, which is beyond the limit. It never gains a
-  point, and keeps node 5 after the others have removed it: `--critical 1 --fault '2 silent to 1'
-  --fault '3 silent to 1' --fault '4 silent to 1' --fault '5 silent to 1' --fault '5 silent from 2'`.
-- Beyond the limit, liars can readmit a dead node, since a report vouches for every node that it doesn't
-  accuse. Here nodes 4 and 5 never send anything, and are back in round 8:
-  `--fault '4 silent' --fault '5 silent' --fault '1 accuses 3 from 4' --fault '2 accuses 3 from 4'`.
-- Within the limit, regular interference can keep a healthy node out for ever, since each undecided round
-  restarts its probation. Here two glitches remove node 2, and then every fifth round is lost:
-  `--rounds 1000 --critical 2 --burst 1.2 --burst 2.2 $(seq -f '--burst=%.0f' 5 5 1000)`.
-- Without `--keep`, short bursts can remove every node, and the closing lines don't say so:
-  `--burst 1.1-1.5 --burst 2.1-2.5 --burst 3.1-3.5`. `--keep 0` reports it, as
-  `Fewest members: 0, first in round 3.`
+Time grows as the cube of the number of nodes, and memory as its square. A thousand nodes take about 3 seconds
+a round, whatever is lost, and about 65 MB, or 200 MB if all of them accuse. The options themselves take up
+to 30 MB more, for a command line of 2 MB.
 
 ## What's proved
-These hold for any number of nodes, any thresholds, any critical nodes and any `--keep` that the command
-accepts, and any mix of lost messages and forged reports. Two conditions recur, and each is about a
-single round:
-- *Liars are few* if at most one node lies, whatever is lost, or if the round keeps the fault limit. So
-  they're always few if only one node has `accuses` faults.
-- A node *has witnesses* if the round keeps the fault limit, and two other nodes are truthful.
+These hold for all settings that the command accepts, and any mix of lost messages and forged reports. The
+numbers are those of the rules in NOTES.md, and the files are in src/. Two conditions on a round recur:
+- *Liars are few* if at most one node lies, or the round is within the limit. They're always few if only one
+  node has `accuses` faults.
+- A node *has witnesses* if the round is within the limit, and two other nodes are truthful.
 
-| Rule in NOTES.md | What's proved | Claims in src/ |
+| Rule | What's proved | Where |
 |-|-|-|
-| 1. Agreement | As long as every round so far has kept the fault limit, all nodes hold identical scores. So they hold, remove and readmit a node in the same round. | cluster.stet |
-| 2. False accusers | If liars are few, a node whose heartbeat reached everybody is neither penalized nor removed in that round. | cluster.stet |
-| 2. A lone accuser | In any round at all, a node that only one other reports missing is neither penalized nor removed, whether that one lies or has a broken receiver. | cluster.stet |
-| 3. Own opinion | What a node's report says of itself never changes the verdict on it. | vote.stet |
-| 4. Probation | A removed node is readmitted exactly when it has had `--probation` clean verdicts in a row, with no undecided one among them. If liars are few, a round in which its heartbeat reaches no other node restarts its probation. | score.stet, runs.stet |
-| 5. One burst | While liars are few, a burst of any length costs a member at most one point, unless that member also has a `silent` fault in force. So one burst never removes a healthy node that had no penalty, critical or not. | runs.stet |
-| 5. One burst among liars | However many nodes lie during a single burst, it costs a member with no `silent` fault at most two points, if liars are few before and after it. So it never removes a healthy node that had no penalty, if its threshold is 3 or more. For a critical node, that takes `--remove-at 5` or more. | runs.stet |
-| 5. Recovery | A member has no penalty after `--clear-after` rounds in a row in which its heartbeat reaches everybody and it has witnesses. A removed node is back, with no penalty, after `--probation` such rounds. | runs.stet |
-| 6. Silence | Suppose that a node's heartbeats reach no other node, and liars stay few. Then it's out by the time it has had witnesses in as many rounds as its threshold, in a row or not, and it stays out while it's silent. With `--keep` 1 or more it may be held instead, but only if that round and each later one with witnesses ended with exactly K members. | runs.stet |
-| 7. Clearing | A member's penalty is cleared exactly when it has had `--clear-after` clean verdicts since its latest faulty one, whatever undecided rounds fall among them. A node that always has that many between one faulty verdict and the next is never removed, and never has more than one point. | score.stet |
-| 7. Pauses | The `--clear-after` rounds that clear a member's penalty, as under Recovery, needn't be in a row. They can be interrupted by rounds in which every report is lost, or in which its heartbeat reaches everybody and liars are few. | runs.stet |
-| 8. The floor | No node ever counts fewer than K members, within the fault limit or beyond it. | node.stet |
-| 8. Sparing | Only a due member is removed. A due member stays only in a round that ends with exactly K members. It never stays while one with a lower penalty is removed, or one with the same penalty and a lower number. | removal.stet, cluster.stet |
-| 9. Thresholds | A critical node's threshold is half of `--remove-at`, rounded up, which is always lower and never 1. The others' is `--remove-at`. All nodes use the same thresholds, in every round. | score.stet, cluster.stet |
-| 9. Removal | No member is removed or held while its penalty is below its own threshold. One that's voted faulty, and is then at its threshold or above, is removed in that round if there's room. | score.stet, cluster.stet |
+| 1 | While every round has been within the limit, all nodes hold identical scores. So they hold, remove and readmit a node in the same round. | cluster.stet |
+| 2 | A node isn't penalized or removed in a round in which at most one other reports it missing. Nor is it if everybody hears it and liars are few. | cluster.stet |
+| 3 | What a node says of itself never changes the verdict on it. | vote.stet |
+| 4 | A removed node is readmitted exactly when it has had `--probation` clean verdicts in a row. If liars are few, a round in which no other node hears it restarts that count. | history.stet, runs.stet |
+| 5 | While liars are few, a burst of any length costs a member that isn't silent one point at most, so it never removes one that had no penalty. If liars are few only before and after the burst, it costs two points at most. | runs.stet |
+| 5 | A node that everybody hears, and that has witnesses, is a member with no penalty after `--clear-after` such rounds in a row, or after `--probation` if it was out. | runs.stet |
+| 6 | While liars are few, a node that no other hears is out once it has had witnesses in as many rounds as its threshold, and it stays out. It's held instead only if that round, and each later one with witnesses, ends with exactly `--keep` members. | runs.stet |
+| 7 | A member's penalty is cleared exactly when it has had `--clear-after` clean verdicts since its latest faulty one. Glitches with that many between them never add up. | history.stet |
+| 7 | The rounds that clear a member's penalty under rule 5 needn't be in a row. Between them, every report may be lost, or it may lack witnesses while everybody hears it and liars are few. | runs.stet |
+| 8 | No node ever counts fewer than `--keep` members. A due member is spared only in a round that ends with exactly that many, and never while one that should go after it is removed. | node.stet, removal.stet |
+| 9 | Each faulty verdict costs a member one point. Only a due member is removed, and none is held below its threshold. Every node uses the same thresholds, as given above, in every round. | score.stet, removal.stet, policy.stet, cluster.stet |
+| 10 | Once they're parsed, bursts and faults lose and forge just the messages that they describe, in whatever order they're given. | faults.stet, schedule.stet |
+| 11 | A round is given only the bursts and faults that have begun and haven't had their last strike. | timeline.stet, schedule.stet |
 
-Also proved:
-- Each faulty verdict costs a member one point, and it's removed exactly when that leaves it at its
-  threshold or above, unless it's spared (score.stet).
-- Once they're parsed, bursts and faults lose and forge just the messages that Faults describes, in each
-  round and whatever their order (faults.stet, schedule.stet).
-- A round is given only the bursts and faults that have begun and aren't over, and a fault is over after
-  its last strike in the run (timeline.stet, schedule.stet). The time that this saves is only tested.
-- A round is found to be within the fault limit exactly when it is, going by what its messages say when
-  they arrive (limit.stet, conduct.stet).
-- A run that's found to be within the limit throughout is never found to have split (simulation.stet).
-- No command line makes it build a node or a bus for more than 1000 nodes (main.stet).
+It's also proved that a round is found to be within the limit exactly when it is (limit.stet), that a run
+that's found to be within it is never found to have split (simulation.stet), and that no command line builds
+a node or a bus for more than 1000 nodes (main.stet). round.stet has the argument for a round's vote.
 
-The argument for a round is in src/round.stet.
-
-## Where the proofs stop
-- Beyond the limit, nothing is promised about agreement, and several liars can cost a healthy node a
-  point in each round.
-- Without witnesses, a penalty may never be cleared, a removed node may never come back, and a silent node
-  may never be removed, even a critical one. That can happen within the limit. Glitches add up, however
-  far apart, if too few rounds between them are voted clean.
-- One false accuser can't give a healthy node a point, but it can stop that node from recovering, when it's
-  one of only three nodes that still send. A cluster of any size can shrink to that.
-- A heartbeat that several of the others miss, but not all, gets the same verdict everywhere, within the
-  limit. Which verdict isn't one of the rules above.
-- The claims' own definitions have to be read, not proved: what a link delivers (bus.stet), lying,
-  accusing, two-faced and truthful (conduct.stet), the limit (limit.stet), the messages that a fault
-  hits (faults.stet), a score's penalty and membership (score.stet), and a round's removals (removal.stet).
-  The code that matches them is tested against a separate model.
-- The claims are about calls that return. Indexes and arithmetic that aren't proved safe are checked at
-  run time.
+The proofs don't say which verdict a node gets if several others miss it, but not all. They cover calls that
+return, and any index or sum that isn't proved safe is checked as the program runs. They also take their
+definitions on trust: what a link delivers (bus.stet), who lies or is two-faced (conduct.stet), the limit
+(limit.stet), what a fault hits (faults.stet), and scores and removals (score.stet, removal.stet).
 
 ## What's only tested
-- Reading the command line, passing it to the cluster, printing the chart with its notes, the closing
-  lines, the counts that `--keep` adds to them, and the exit code. Random runs of three to seven nodes,
-  with and without `--keep` and `--critical`, within the limit and beyond it, go through the whole
-  command, and have to match a plain model of this page and NOTES.md, character for character.
-- Wider columns and the error messages, by a few examples, and runs of 200 nodes and of 100,000 rounds.
-  With `--keep`, a run in which a thousand nodes are due at once. With `--critical`, a run of a thousand
-  nodes of which half are critical, and that it's refused with `--remove-at 2`.
-- That bursts, silence and lies don't make a round of a thousand nodes many times slower than a quiet one.
-- That thousands of short bursts or faults, in any order, don't make a long run several times slower,
-  even beside one that lasts throughout.
-- Which bursts are refused, and which slots the others cover, for every range within three rounds of two
-  nodes.
-- Memory, with overlapping accusations and with a thousand views. The gate doesn't measure it: run
-  slow/memory.sh by hand, after `stet build`.
+- **The output says what the nodes decided.** Reading the options, the chart, the closing lines and the exit
+  code are compared with a separate model of these rules, on random runs of three to seven nodes. That checks
+  the proofs' definitions too. Larger runs and wider columns are tested by a few examples.
+- **A wrong command line is refused,** with a message that names the option.
+- **Noise doesn't make a run many times slower,** whether it has a million rounds or a thousand nodes.
+- **A thousand nodes take about the memory given above.** That is measured only by hand, with slow/memory.sh
+  after `stet build`.
+
+`stet prove` checks the proofs, and `stet test --scripts` runs the tests. Those of the whole command are in
+src/command/, with a file for each subject.

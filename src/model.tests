@@ -1,5 +1,5 @@
-// Compares long random runs, within the fault limit and beyond it, with a plain model of README.md.
-// The model has no bus and no running scores, and shares only data types with the program.
+// Compares long random runs, within the fault limit and beyond it, with a plain model of README.md
+// and NOTES.md. It has no bus and no running scores, and shares only data types with the program.
 import ./cluster { Cluster }
 import ./faults { Burst, Fault, bus_in_round }
 import ./draws { RunKind, random_model }
